@@ -1,4 +1,6 @@
 // Plane geometry in whole centimetres. Nothing here rounds.
+part geometry_proofs
+
 import json { Json }
 
 // 100,000 km, which is more than any map projection needs.
@@ -6,3 +8,127 @@ const max_coordinate = 10_000_000_000
 
 pub type Coordinate = Int where -max_coordinate <= it <= max_coordinate
 pub data Point is Json { x: Coordinate, y: Coordinate }
+
+// 100 km. With this limit, every cross product fits in an Int or an i128.
+const max_reach = 10_000_000
+
+// Where a transect lies. It starts at the baseline, and runs out to sea.
+pub data Line { start: Point, end: Point }
+  where start != end
+    and -max_reach <= end.x - start.x <= max_reach
+    and -max_reach <= end.y - start.y <= max_reach
+
+// Returns none if the points are the same, or are over 100 km apart in x or in y.
+pub fn Line.between(start: Point, end: Point) -> Line? {
+  if start == end { return none }
+  if (end.x - start.x).abs() > max_reach or (end.y - start.y).abs() > max_reach { return none }
+  Line { start, end }
+}
+
+fn Line.dx(self) -> Int { @end.x - @start.x }
+fn Line.dy(self) -> Int { @end.y - @start.y }
+
+// Positive if the point is to the left of the line, negative if it's to the right, and else 0.
+fn Line.side_of(self, point: Point) -> Int {
+  @dx() * (point.y - @start.y) - @dy() * (point.x - @start.x)
+}
+
+// How far along the line the point is, from 0 level with its start to `progress_of(end)`.
+fn Line.progress_of(self, point: Point) -> Int {
+  @dx() * (point.x - @start.x) + @dy() * (point.y - @start.y)
+}
+
+// An exact place on a line: `part / whole` of the way from its start to its end.
+pub data Fraction { part: Int, whole: Int } where 0 <= part <= whole and whole > 0
+
+pub fn Fraction.is_before(self, other: Fraction) -> Bool {
+  i128(@part) * other.whole < i128(other.part) * @whole
+}
+
+// Whether the line's point at this fraction lies on the segment from a to b: it's in line with
+// them, and between them. Everything is multiplied by `at.whole`, so that it stays whole.
+pub spec fn is_on_segment(line: Line, at: Fraction, a: Point, b: Point) -> Bool {
+  x = line.start.x * at.whole + (line.end.x - line.start.x) * at.part
+  y = line.start.y * at.whole + (line.end.y - line.start.y) * at.part
+  (b.x - a.x) * (y - a.y * at.whole) == (b.y - a.y) * (x - a.x * at.whole)
+    and min(a.x, b.x) * at.whole <= x <= max(a.x, b.x) * at.whole
+    and min(a.y, b.y) * at.whole <= y <= max(a.y, b.y) * at.whole
+}
+
+// Whether `found` is the first place where the line meets the segment, or none if they don't meet.
+pub spec fn is_first_meeting(line: Line, found: Fraction?, a: Point, b: Point) -> Bool {
+  (if found is some(at) { is_on_segment(line, at, a, b) }) and every other: Fraction {
+    if is_on_segment(line, other, a, b) {
+      found is some(at) and at.part * other.whole <= other.part * at.whole
+    }
+  }
+}
+
+// Returns the first place where the line meets the segment from a to b. Touching counts.
+pub fn Line.meet(self, a: Point, b: Point) -> Fraction? {
+  claim is_first_meeting(self, result, a, b)
+
+  side_a = @side_of(a)
+  side_b = @side_of(b)
+  if (side_a > 0 and side_b > 0) or (side_a < 0 and side_b < 0) {
+    prove every at: Fraction { not is_on_segment(self, at, a, b) } by {
+      ends_straddle(self, at, a, b)
+    }
+
+    return none
+  }
+
+  if side_a == side_b { return @overlap(a, b) }
+  if side_a < side_b { return @cross(a, b) }
+  prove every at: Fraction {
+    is_on_segment(self, at, a, b) == is_on_segment(self, at, b, a)
+  } by {
+    either_way_round(self, at, a, b)
+  }
+
+  @cross(b, a)
+}
+
+// `meet`, for a segment that passes from the line's right to its left.
+fn Line.cross(self, right: Point, left: Point) -> Fraction? {
+  proved require @side_of(right) <= 0 <= @side_of(left) and @side_of(right) < @side_of(left)
+  claim is_first_meeting(self, result, right, left)
+
+  whole = @side_of(left) - @side_of(right)
+  part =
+    i128(right.x - @start.x) * (left.y - right.y) - i128(right.y - @start.y) * (left.x - right.x)
+  prove every at: Fraction {
+    if is_on_segment(self, at, right, left) {
+      at.part * whole == part * at.whole and 0 <= part <= whole
+    }
+  } by {
+    only_crossing(self, at, right, left)
+  }
+
+  if part < 0 or part > whole { return none }
+  found = Fraction { part: Int(part), whole }
+  proof crossing_is_on_segment(self, found, right, left)
+  found
+}
+
+// `meet`, for a segment that's in line with this one.
+fn Line.overlap(self, a: Point, b: Point) -> Fraction? {
+  proved require @side_of(a) == 0 and @side_of(b) == 0
+  claim is_first_meeting(self, result, a, b)
+
+  whole = @progress_of(@end)
+  near = min(@progress_of(a), @progress_of(b))
+  far = max(@progress_of(a), @progress_of(b))
+  prove every at: Fraction {
+    if is_on_segment(self, at, a, b) {
+      far >= 0 and near <= whole and max(near, 0) * at.whole <= at.part * whole
+    }
+  } by {
+    within_overlap(self, at, a, b)
+  }
+
+  if far < 0 or near > whole { return none }
+  found = Fraction { part: max(near, 0), whole }
+  proof overlap_is_on_segment(self, found, a, b)
+  found
+}

@@ -1,0 +1,163 @@
+// The algebra behind geometry's claims.
+part of geometry
+
+proof fn either_way_round(line: Line, at: Fraction, a: Point, b: Point) {
+  claim is_on_segment(line, at, a, b) == is_on_segment(line, at, b, a)
+}
+
+spec fn is_between(n: Int, one: Int, other: Int) -> Bool { one <= n <= other or other <= n <= one }
+
+// If n / whole is the same share of `of` as part is of size, and part is within size, then n is
+// within `of`.
+proof fn same_share(n: Int, of: Int, part: Int, size: Int, whole: Int) {
+  require size != 0, whole > 0, is_between(part, 0, size * whole), n * size == part * of
+  claim is_between(n, 0, of * whole)
+}
+
+// Along a segment, any linear measure u * x + v * y stays between its values at the two ends.
+proof fn measure_is_between(line: Line, at: Fraction, a: Point, b: Point, u: Int, v: Int) {
+  require is_on_segment(line, at, a, b)
+  claim is_between(
+    (u * line.dx() + v * line.dy()) * at.part,
+    (u * (a.x - line.start.x) + v * (a.y - line.start.y)) * at.whole,
+    (u * (b.x - line.start.x) + v * (b.y - line.start.y)) * at.whole,
+  )
+
+  x = line.dx() * at.part - (a.x - line.start.x) * at.whole
+  y = line.dy() * at.part - (a.y - line.start.y) * at.whole
+  width = b.x - a.x
+  height = b.y - a.y
+  prove width * y == height * x
+  prove is_between(x, 0, width * at.whole) and is_between(y, 0, height * at.whole)
+  if width != 0 {
+    same_share(u * x + v * y, u * width + v * height, x, width, at.whole)
+  } else if height != 0 {
+    same_share(u * x + v * y, u * width + v * height, y, height, at.whole)
+  } else {
+    prove x == 0 and y == 0
+  }
+
+  prove is_between(u * x + v * y, 0, (u * width + v * height) * at.whole)
+}
+
+// A segment that meets a line doesn't have both ends on one side of it.
+proof fn ends_straddle(line: Line, at: Fraction, a: Point, b: Point) {
+  claim if is_on_segment(line, at, a, b) { is_between(0, line.side_of(a), line.side_of(b)) }
+
+  if is_on_segment(line, at, a, b) {
+    measure_is_between(line, at, a, b, -line.dy(), line.dx())
+    prove is_between(0, line.side_of(a) * at.whole, line.side_of(b) * at.whole)
+  }
+}
+
+spec fn crossing_part(line: Line, a: Point, b: Point) -> Int {
+  (a.x - line.start.x) * (b.y - a.y) - (a.y - line.start.y) * (b.x - a.x)
+}
+
+// A segment that isn't parallel to a line can meet it at only one fraction.
+proof fn only_crossing(line: Line, at: Fraction, a: Point, b: Point) {
+  require line.side_of(a) < line.side_of(b)
+  claim if is_on_segment(line, at, a, b) {
+    at.part * (line.side_of(b) - line.side_of(a)) == crossing_part(line, a, b) * at.whole
+      and 0 <= crossing_part(line, a, b) <= line.side_of(b) - line.side_of(a)
+  }
+
+  if is_on_segment(line, at, a, b) {
+    same_share(crossing_part(line, a, b), line.side_of(b) - line.side_of(a), at.part, at.whole, 1)
+  }
+}
+
+proof fn share_is_between(size: Int, part: Int, whole: Int) {
+  require 0 <= part <= whole
+  claim is_between(size * part, 0, size * whole)
+}
+
+// A point that's `part / at.whole` of the way from a to b is on their segment.
+proof fn share_is_on_segment(line: Line, at: Fraction, a: Point, b: Point, part: Int) {
+  require 0 <= part <= at.whole
+  require line.dx() * at.part - (a.x - line.start.x) * at.whole == (b.x - a.x) * part
+  require line.dy() * at.part - (a.y - line.start.y) * at.whole == (b.y - a.y) * part
+  claim is_on_segment(line, at, a, b)
+
+  share_is_between(b.x - a.x, part, at.whole)
+  share_is_between(b.y - a.y, part, at.whole)
+}
+
+proof fn crossing_is_on_segment(line: Line, at: Fraction, a: Point, b: Point) {
+  require line.side_of(a) <= 0 <= line.side_of(b)
+  require at.part == crossing_part(line, a, b), at.whole == line.side_of(b) - line.side_of(a)
+  claim is_on_segment(line, at, a, b)
+
+  share_is_on_segment(line, at, a, b, -line.side_of(a))
+}
+
+// Wherever a segment meets a line, that's no nearer than its near end, and no further than its far
+// one.
+proof fn within_overlap(line: Line, at: Fraction, a: Point, b: Point) {
+  spec near = min(line.progress_of(a), line.progress_of(b))
+  spec whole = line.progress_of(line.end)
+  claim if is_on_segment(line, at, a, b) {
+    max(line.progress_of(a), line.progress_of(b)) >= 0
+      and near <= whole
+      and max(near, 0) * at.whole <= at.part * whole
+  }
+
+  if is_on_segment(line, at, a, b) {
+    measure_is_between(line, at, a, b, line.dx(), line.dy())
+    within_range(at.part, at.whole, whole, line.progress_of(a), line.progress_of(b))
+  }
+}
+
+proof fn within_range(part: Int, whole: Int, size: Int, one: Int, other: Int) {
+  require 0 <= part <= whole,
+    whole > 0,
+    size > 0,
+    is_between(size * part, one * whole, other * whole)
+  claim max(one, other) >= 0 and min(one, other) <= size
+  claim max(min(one, other), 0) * whole <= part * size
+
+  share_is_between(size, part, whole)
+}
+
+// A point that's in line is where its progress says.
+proof fn in_line_at_progress(line: Line, point: Point) {
+  require line.side_of(point) == 0
+  claim (point.x - line.start.x) * line.progress_of(line.end) == line.dx() * line.progress_of(point)
+  claim (point.y - line.start.y) * line.progress_of(line.end) == line.dy() * line.progress_of(point)
+
+  prove line.dx() * line.side_of(point) == 0 and line.dy() * line.side_of(point) == 0
+}
+
+proof fn scaled_is_between(size: Int, n: Int, limit: Int) {
+  require is_between(n, 0, limit)
+  claim is_between(size * n, 0, size * limit)
+}
+
+proof fn overlap_is_on_segment(line: Line, at: Fraction, a: Point, b: Point) {
+  require line.side_of(a) == 0, line.side_of(b) == 0, at.whole == line.progress_of(line.end)
+  require is_between(at.part, line.progress_of(a), line.progress_of(b))
+  claim is_on_segment(line, at, a, b)
+
+  in_line_at_progress(line, a)
+  in_line_at_progress(line, b)
+  x = line.dx() * at.part - (a.x - line.start.x) * at.whole
+  y = line.dy() * at.part - (a.y - line.start.y) * at.whole
+  gone = at.part - line.progress_of(a)
+  prove x == line.dx() * gone and y == line.dy() * gone
+  prove (b.x - a.x) * line.dy() == (b.y - a.y) * line.dx()
+  prove (b.x - a.x) * y == (b.y - a.y) * x
+  span = line.progress_of(b) - line.progress_of(a)
+  prove (b.x - a.x) * at.whole == line.dx() * span and (b.y - a.y) * at.whole == line.dy() * span
+  scaled_is_between(line.dx(), gone, span)
+  scaled_is_between(line.dy(), gone, span)
+  offset_is_on_segment(line, at, a, b, x, y)
+}
+
+// `is_on_segment`, in terms of the point's offset (x, y) from a.
+proof fn offset_is_on_segment(line: Line, at: Fraction, a: Point, b: Point, x: Int, y: Int) {
+  require x == line.dx() * at.part - (a.x - line.start.x) * at.whole
+  require y == line.dy() * at.part - (a.y - line.start.y) * at.whole
+  require (b.x - a.x) * y == (b.y - a.y) * x
+  require is_between(x, 0, (b.x - a.x) * at.whole), is_between(y, 0, (b.y - a.y) * at.whole)
+  claim is_on_segment(line, at, a, b)
+}

@@ -12,6 +12,8 @@ pub data Point is Json { x: Coordinate, y: Coordinate }
 // 100 km. With this limit, every cross product fits in an Int or an i128.
 const max_reach = 10_000_000
 
+type Reach = Int where -max_reach <= it <= max_reach
+
 // Where a transect lies. It starts at the baseline, and runs out to sea.
 pub data Line { start: Point, end: Point }
   where start != end
@@ -25,8 +27,8 @@ pub fn Line.between(start: Point, end: Point) -> Line? {
   Line { start, end }
 }
 
-fn Line.dx(self) -> Int { @end.x - @start.x }
-fn Line.dy(self) -> Int { @end.y - @start.y }
+fn Line.dx(self) -> Reach { @end.x - @start.x }
+fn Line.dy(self) -> Reach { @end.y - @start.y }
 
 // Positive if the point is to the left of the line, negative if it's to the right, and else 0.
 fn Line.side_of(self, point: Point) -> Int {
@@ -41,8 +43,21 @@ fn Line.progress_of(self, point: Point) -> Int {
 // An exact place on a line: `part / whole` of the way from its start to its end.
 pub data Fraction { part: Int, whole: Int } where 0 <= part <= whole and whole > 0
 
-pub fn Fraction.is_before(self, other: Fraction) -> Bool {
-  i128(@part) * other.whole < i128(other.part) * @whole
+// Whether `found` is a place, and is at or before `other`.
+pub spec fn is_no_later(found: Fraction?, other: Fraction) -> Bool {
+  found is some(at) and at.part * other.whole <= other.part * at.whole
+}
+
+// Returns whichever place is nearer the line's start.
+pub fn earlier(one: Fraction?, other: Fraction?) -> Fraction? {
+  claim result == one or result == other
+  claim every at: Fraction {
+    if is_no_later(one, at) or is_no_later(other, at) { is_no_later(result, at) }
+  }
+
+  b = other else return one
+  a = one else return other
+  if i128(b.part) * a.whole < i128(a.part) * b.whole { b } else { a }
 }
 
 // Whether the line's point at this fraction lies on the segment from a to b: it's in line with
@@ -58,9 +73,7 @@ pub spec fn is_on_segment(line: Line, at: Fraction, a: Point, b: Point) -> Bool 
 // Whether `found` is the first place where the line meets the segment, or none if they don't meet.
 pub spec fn is_first_meeting(line: Line, found: Fraction?, a: Point, b: Point) -> Bool {
   (if found is some(at) { is_on_segment(line, at, a, b) }) and every other: Fraction {
-    if is_on_segment(line, other, a, b) {
-      found is some(at) and at.part * other.whole <= other.part * at.whole
-    }
+    if is_on_segment(line, other, a, b) { is_no_later(found, other) }
   }
 }
 
@@ -131,4 +144,50 @@ fn Line.overlap(self, a: Point, b: Point) -> Fraction? {
   found = Fraction { part: max(near, 0), whole }
   proof overlap_is_on_segment(self, found, a, b)
   found
+}
+
+// A rectangle whose sides run along the axes.
+pub data Bounds { low: Point, high: Point }
+
+pub spec fn Bounds.has(self, point: Point) -> Bool {
+  @low.x <= point.x <= @high.x and @low.y <= point.y <= @high.y
+}
+
+pub fn Bounds.around(points: [Point]) -> Bounds {
+  require points.size > 0
+  claim every point in points { result.has(point) }
+
+  var low = points[0], high = points[0]
+  for done, point in points {
+    invariant every i in 0..done { Bounds { low, high }.has(points[i]) }
+    low = Point { x: min(low.x, point.x), y: min(low.y, point.y) }
+    high = Point { x: max(high.x, point.x), y: max(high.y, point.y) }
+  }
+
+  Bounds { low, high }
+}
+
+// The least and the most that u * x + v * y can be in the bounds, with x and y taken from `origin`.
+fn Bounds.range_of(self, origin: Point, u: Reach, v: Reach) -> (Int, Int) {
+  (x1, x2) = (u * (@low.x - origin.x), u * (@high.x - origin.x))
+  (y1, y2) = (v * (@low.y - origin.y), v * (@high.y - origin.y))
+  (min(x1, x2) + min(y1, y2), max(x1, x2) + max(y1, y2))
+}
+
+// Whether the bounds are wholly to one side of the line, before its start or beyond its end.
+pub fn Line.is_clear_of(self, bounds: Bounds) -> Bool {
+  (rightmost, leftmost) = bounds.range_of(@start, -@dy(), @dx())
+  (nearest, furthest) = bounds.range_of(@start, @dx(), @dy())
+  rightmost > 0 or leftmost < 0 or furthest < 0 or nearest > @progress_of(@end)
+}
+
+// A line meets no segment inside bounds that it's clear of.
+pub proof fn clear_means_missed(line: Line, bounds: Bounds, at: Fraction, a: Point, b: Point) {
+  require line.is_clear_of(bounds), bounds.has(a), bounds.has(b)
+  claim not is_on_segment(line, at, a, b)
+
+  is_in_ranges(line, bounds, a)
+  is_in_ranges(line, bounds, b)
+  ends_straddle(line, at, a, b)
+  within_overlap(line, at, a, b)
 }

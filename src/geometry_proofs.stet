@@ -161,3 +161,28 @@ proof fn offset_is_on_segment(line: Line, at: Fraction, a: Point, b: Point, x: I
   require is_between(x, 0, (b.x - a.x) * at.whole), is_between(y, 0, (b.y - a.y) * at.whole)
   claim is_on_segment(line, at, a, b)
 }
+
+proof fn product_is_between(size: Int, n: Int, low: Int, high: Int) {
+  require low <= n <= high
+  claim min(size * low, size * high) <= size * n <= max(size * low, size * high)
+}
+
+proof fn is_in_range(bounds: Bounds, origin: Point, u: Reach, v: Reach, point: Point) {
+  require bounds.has(point)
+  spec range = bounds.range_of(origin, u, v)
+  claim range.0 <= u * (point.x - origin.x) + v * (point.y - origin.y) <= range.1
+
+  product_is_between(u, point.x - origin.x, bounds.low.x - origin.x, bounds.high.x - origin.x)
+  product_is_between(v, point.y - origin.y, bounds.low.y - origin.y, bounds.high.y - origin.y)
+}
+
+proof fn is_in_ranges(line: Line, bounds: Bounds, point: Point) {
+  require bounds.has(point)
+  spec sides = bounds.range_of(line.start, -line.dy(), line.dx())
+  spec progress = bounds.range_of(line.start, line.dx(), line.dy())
+  claim sides.0 <= line.side_of(point) <= sides.1
+  claim progress.0 <= line.progress_of(point) <= progress.1
+
+  is_in_range(bounds, line.start, -line.dy(), line.dx(), point)
+  is_in_range(bounds, line.start, line.dx(), line.dy(), point)
+}

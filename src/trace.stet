@@ -1,0 +1,78 @@
+// A shoreline's trace, and the search for where a transect crosses it.
+import server/store
+import ./geometry { Bounds, Fraction, Line, Point, is_no_later, is_on_segment }
+
+// A trace's segments are grouped in runs of this many, so that a search can skip most of them.
+const run_size = 256
+
+// Segment i joins points i and i + 1. `runs` has the bounds of each run of segments.
+pub type Trace { pub readonly points: List<Point>, runs: List<Bounds> }
+  claim @points.size >= 2 and @runs.size == (@points.size - 1).ceil_div(run_size)
+  claim every i in 0..@points.size - 1 {
+    @runs[i / run_size].has(@points[i]) and @runs[i / run_size].has(@points[i + 1])
+  }
+
+pub Trace is store.Row
+
+pub fn Trace.new(take points: List<Point>) -> Trace {
+  require points.size >= 2
+  claim result.points == points
+
+  segments = points.size - 1
+  var runs = List<Bounds>()
+  for run in 0..segments.ceil_div(run_size) {
+    invariant runs.size == run
+    invariant every i in 0..min(run * run_size, segments) {
+      runs[i / run_size].has(points[i]) and runs[i / run_size].has(points[i + 1])
+    }
+
+    runs.push(Bounds.around(points[run * run_size..=min((run + 1) * run_size, segments)]))
+  }
+
+  Trace { points, runs }
+}
+
+// Whether `found` is the first place where the line meets any of the first `count` segments, or
+// none if it meets none of them.
+pub spec fn is_first_crossing(line: Line, found: Fraction?, points: [Point], count: Int) -> Bool {
+  require count < points.size
+
+  (if found is some(at) {
+    any i in 0..count { is_on_segment(line, at, points[i], points[i + 1]) }
+  })
+    and every i in 0..count {
+      every other: Fraction {
+        if is_on_segment(line, other, points[i], points[i + 1]) { is_no_later(found, other) }
+      }
+    }
+}
+
+// Returns the place nearest the line's start where the trace meets it.
+pub fn Trace.first_crossing(self, line: Line) -> Fraction? {
+  claim is_first_crossing(line, result, @points, @points.size - 1)
+
+  segments = @points.size - 1
+  var first: Fraction? = none
+  for run, bounds in @runs {
+    invariant is_first_crossing(line, first, @points, min(run * run_size, segments))
+
+    (from, to) = (run * run_size, min((run + 1) * run_size, segments))
+    if line.is_clear_of(bounds) {
+      prove every i in from..to {
+        every at: Fraction { not is_on_segment(line, at, @points[i], @points[i + 1]) }
+      } by {
+        geometry.clear_means_missed(line, bounds, at, @points[i], @points[i + 1])
+      }
+
+      continue
+    }
+
+    for i in from..to {
+      invariant is_first_crossing(line, first, @points, i)
+
+      first = geometry.earlier(first, line.meet(@points[i], @points[i + 1]))
+    }
+  }
+
+  first
+}

@@ -1,0 +1,30 @@
+import ./geometry { Coordinate }
+
+fn point(x: Coordinate, y: Coordinate) -> Point { Point { x, y } }
+
+fn northward(x: Coordinate) -> Line { Line { start: point(x, 0), end: point(x, 1000) } }
+
+fn is_at(found: Fraction?, distance: Int) -> Bool {
+  found is some(at) and at.part * 1000 == distance * at.whole
+}
+
+test "around a spit, the crossing nearest the baseline counts" {
+  spit = [
+    point(-9, 700),
+    point(9, 700),
+    point(9, 200),
+    point(-9, 200),
+    point(-9, 500),
+    point(9, 500),
+  ]
+  expect is_at(Trace.new(copy spit[..]).first_crossing(northward(0)), 200)
+  expect is_at(Trace.new(spit.reversed()).first_crossing(northward(0)), 200)
+}
+
+test "every segment of a long trace can be found, including those where two runs join" {
+  points = each(run_size, run_size + 1, run_size + 2, 3 * run_size)
+  trace = Trace.new(List.filled_by(points, i => point(2 * i, 2 * i % 900)))
+  for x in 0..min(2 * points - 1, 899) { expect is_at(trace.first_crossing(northward(x)), x) }
+  expect trace.first_crossing(northward(2 * points - 2)) is not none
+  expect trace.first_crossing(northward(2 * points - 1)) is none
+}

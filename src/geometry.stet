@@ -1,4 +1,5 @@
-// Plane geometry in whole centimetres. Nothing here rounds.
+// Plane geometry in whole centimetres. Whether and where two segments meet is decided by exact
+// integer cross products.
 part geometry_proofs
 
 import json { Json }
@@ -30,6 +31,8 @@ pub fn Line.between(start: Point, end: Point) -> Line? {
 fn Line.dx(self) -> Reach { @end.x - @start.x }
 fn Line.dy(self) -> Reach { @end.y - @start.y }
 
+pub fn Line.length(self) -> F64 { F64(@progress_of(@end)).sqrt() }
+
 // Positive if the point is to the left of the line, negative if it's to the right, and else 0.
 fn Line.side_of(self, point: Point) -> Int {
   @dx() * (point.y - @start.y) - @dy() * (point.x - @start.x)
@@ -42,6 +45,8 @@ fn Line.progress_of(self, point: Point) -> Int {
 
 // An exact place on a line: `part / whole` of the way from its start to its end.
 pub data Fraction { part: Int, whole: Int } where 0 <= part <= whole and whole > 0
+
+pub fn Fraction.to_float(self) -> F64 { F64(@part) / F64(@whole) }
 
 // Whether `found` is a place, and is at or before `other`.
 pub spec fn is_no_later(found: Fraction?, other: Fraction) -> Bool {

@@ -1,0 +1,99 @@
+import big { Integer }
+import ./geometry { Point }
+
+// It's 100 m long, and slants.
+const line = Line { start: Point { x: 0, y: 0 }, end: Point { x: 6000, y: 8000 } }
+
+fn crossing(date: Str, distance: Int, uncertainty_cm: Uncertainty = 100) -> Crossing {
+  Crossing {
+    date: Date.parse(date) else panic("that's a date"),
+    uncertainty_cm,
+    at: Fraction { part: distance, whole: 10_000 },
+  }
+}
+
+// Returns the end-point rate and the weighted one.
+fn both(crossings: [Crossing]) -> Text {
+  rates = rates_of(line, crossings) else return "none"
+  "{rates.end_point_cm_per_year} {rates.weighted_cm_per_year}"
+}
+
+test "there's no rate without two dates" {
+  expect both([]) == "none"
+  expect both([crossing("2000-01-01", 500)]) == "none"
+  expect both([crossing("2000-01-01", 500), crossing("2000-01-01", 900)]) == "none"
+}
+
+test "a shore advances, retreats or stands still" {
+  expect both([crossing("2000-01-01", 500), crossing("2004-01-01", 900)]) == "100.00 100.00"
+  expect both([crossing("2004-01-01", 500), crossing("2000-01-01", 900)]) == "-100.00 -100.00"
+  expect both([crossing("2000-01-01", 500), crossing("2004-01-01", 500)]) == "0.00 0.00"
+}
+
+// With weights 4, 4 and 1, the means are 24/9 years and 2800/9 cm, and the slope is 275/6.
+test "the regression trusts the surer shorelines, and the end-point rate ignores the middle" {
+  expect both([
+    crossing("2008-01-01", 400, 200),
+    crossing("2000-01-01", 150),
+    crossing("2004-01-01", 450),
+  ]) == "31.25 45.83"
+}
+
+test "of crossings on one date, the end-point rate takes the least uncertain, and then the first" {
+  expect both([
+    crossing("2000-01-01", 0, 101),
+    crossing("2000-01-01", 100),
+    crossing("2000-01-01", 200),
+    crossing("2004-01-01", 9000, 101),
+    crossing("2004-01-01", 500),
+    crossing("2004-01-01", 700),
+  ]).starts_with("100.00 ")
+}
+
+test "the fastest rate there can be is reported" {
+  longest = Line { start: Point { x: 0, y: 0 }, end: Point { x: 10_000_000, y: 10_000_000 } }
+  crossings = [crossing("9999-12-30", 0, 1), crossing("9999-12-31", 10_000, 10_000_000)]
+  rates = rates_of(longest, crossings) else panic("there are two dates")
+  expect rates.end_point_cm_per_year == 5_165_415_036.57
+  expect rates.weighted_cm_per_year == 5_165_415_036.57
+}
+
+type Distance = Int where 0 <= it <= 10_000
+data Sample { date: Date, distance: Distance, uncertainty: Uncertainty }
+type Samples = List<Sample> where it.size <= 8
+
+// The slope in hundredths of a centimetre a year, as the weighted mean of every pair's slope, in
+// whole numbers. Each weight is multiplied by all of the squared uncertainties.
+fn exact_weighted_rate(samples: [Sample]) -> Int? {
+  var rise = Integer.from_int(0), run = Integer.from_int(0)
+  for i, a in samples {
+    for j, b in samples[..i] {
+      days = time.days_between(a.date, b.date)
+      var weight = Integer.from_int(days)
+      for k, other in samples {
+        if k != i and k != j {
+          weight = weight.mul_int(other.uncertainty * other.uncertainty)
+        }
+      }
+
+      rise = rise.add(weight.mul_int(b.distance - a.distance))
+      run = run.add(weight.mul_int(days))
+    }
+  }
+
+  (try rise.mul_int(36_525).div_rounded(run, :half_even)).to_int()
+}
+
+test "the weighted rate agrees with exact arithmetic, to within its last digit" (samples: Samples) {
+  crossings = samples.map(it => Crossing {
+    date: it.date,
+    uncertainty_cm: it.uncertainty,
+    at: Fraction { part: it.distance, whole: 10_000 },
+  })
+
+  match (rates_of(line, crossings), exact_weighted_rate(samples)) {
+    // A float may land on the other side of a half.
+    (some(rates), some(exact)) => expect (rates.weighted_cm_per_year.units - exact).abs() <= 1
+    (rates, exact) => expect rates is none and exact is none
+  }
+}

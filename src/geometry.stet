@@ -151,6 +151,16 @@ fn Line.overlap(self, a: Point, b: Point) -> Fraction? {
   found
 }
 
+// Whether some point of the segment from a to b is within a centimetre of this one in x and in y.
+pub fn Point.is_near(self, a: Point, b: Point) -> Bool {
+  (width, height) = (b.x - a.x, b.y - a.y)
+  side = i128(width) * (@y - a.y) - i128(height) * (@x - a.x)
+  slack = width.abs() + height.abs()
+  -slack <= side <= slack
+    and min(a.x, b.x) - 1 <= @x <= max(a.x, b.x) + 1
+    and min(a.y, b.y) - 1 <= @y <= max(a.y, b.y) + 1
+}
+
 // A rectangle whose sides run along the axes.
 pub data Bounds { low: Point, high: Point }
 
@@ -165,6 +175,7 @@ pub fn Bounds.around(points: [Point]) -> Bounds {
   var low = points[0], high = points[0]
   for done, point in points {
     invariant every i in 0..done { Bounds { low, high }.has(points[i]) }
+
     low = Point { x: min(low.x, point.x), y: min(low.y, point.y) }
     high = Point { x: max(high.x, point.x), y: max(high.y, point.y) }
   }

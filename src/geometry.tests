@@ -47,3 +47,14 @@ test "a line has a length, of up to 100 km each way" {
   expect Line.between(point(0, 0), point(10_000_000, -10_000_000)) is not none
   expect Line.between(point(0, 0), point(0, -10_000_001)) is none
 }
+
+test "a point is near a segment if it's within a centimetre" {
+  (a, b) = (point(0, 0), point(100, 0))
+  expect point(50, 1).is_near(a, b) and point(101, -1).is_near(a, b)
+  expect not point(50, 2).is_near(a, b) and not point(102, 0).is_near(a, b)
+
+  // No whole point lies on this one, apart from its ends.
+  slant = point(1000, 333)
+  expect point(500, 166).is_near(a, slant) and point(500, 167).is_near(a, slant)
+  expect not point(500, 165).is_near(a, slant) and not point(500, 168).is_near(a, slant)
+}

@@ -169,6 +169,7 @@ proof fn product_is_between(size: Int, n: Int, low: Int, high: Int) {
 
 proof fn is_in_range(bounds: Bounds, origin: Point, u: Reach, v: Reach, point: Point) {
   require bounds.has(point)
+
   spec range = bounds.range_of(origin, u, v)
   claim range.0 <= u * (point.x - origin.x) + v * (point.y - origin.y) <= range.1
 
@@ -178,6 +179,7 @@ proof fn is_in_range(bounds: Bounds, origin: Point, u: Reach, v: Reach, point: P
 
 proof fn is_in_ranges(line: Line, bounds: Bounds, point: Point) {
   require bounds.has(point)
+
   spec sides = bounds.range_of(line.start, -line.dy(), line.dx())
   spec progress = bounds.range_of(line.start, line.dx(), line.dy())
   claim sides.0 <= line.side_of(point) <= sides.1

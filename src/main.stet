@@ -8,9 +8,11 @@ import server/http
 import server/saved_state
 import ./baseline
 import ./state { database }
+import ./transects
 
 fn add_routes(edit router: http.Router<()>) {
   baseline.add_routes(edit router)
+  transects.add_routes(edit router)
   router.health("/healthz", () => true)
 }
 

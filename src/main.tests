@@ -1,4 +1,6 @@
 // These tests run the real server on a simulated network, disk and clock.
+import json
+import tasks
 import server/scenarios { Reply, anonymous, kill, start }
 
 with scenarios
@@ -31,5 +33,76 @@ test "a baseline needs two points, in whole centimetres and in range" {
     }
 
     expect anonymous().get("/baseline").status() == 404
+  })
+}
+
+fn put_line(name: Str, start_x: Int, start_y: Int, end_x: Int, end_y: Int) -> Reply {
+  body = json
+    .object()
+    .object("start", json.object().put("x", start_x).put("y", start_y))
+    .object("end", json.object().put("x", end_x).put("y", end_y))
+  anonymous().put("/transects/{name}", body.finish())
+}
+
+// Casts a transect 10 m straight out to sea.
+fn put_transect(name: Str, x: Int) -> Reply { put_line(name, x, 0, x, 1000) }
+
+test "a transect starts on the baseline, and has a length" {
+  with_server(() => {
+    expect put_transect("a", 100).text_at("error") == "no_baseline"
+    _ = put_baseline()
+    expect put_line("a", 100, 2, 100, 1000).text_at("error") == "off_baseline"
+    expect put_line("a", 100, 0, 100, 0).status() == 400
+    expect put_line("a", 100, 0, 100, 10_000_001).status() == 400
+    expect anonymous().get("/transects/a").status() == 404
+    expect put_line("a", 100, 1, 300, 1000).status() == 201
+    expect anonymous().get("/transects/a").json_at("end") == `{"x":300,"y":1000}`
+  })
+}
+
+test "a transect can be sent again, but not moved" {
+  with_server(() => {
+    _ = put_baseline()
+    expect put_transect("a", 100).status() == 201
+    expect put_transect("a", 100).status() == 200
+    expect put_transect("a", 200).text_at("error") == "name_taken"
+    expect anonymous().delete("/transects/a").status() == 204
+    expect anonymous().delete("/transects/a").status() == 404
+    expect put_transect("a", 200).status() == 201
+  })
+}
+
+test "transects are listed by name, a page at a time" {
+  with_server(() => {
+    _ = put_baseline()
+    for name in ["c", "a", "b"] { _ = put_transect(name, 100) }
+    first = anonymous().get("/transects?limit=2")
+    expect first.text_at("transects.0.name") == "a" and first.int_at("transects.size") == 2
+    second = anonymous().get("/transects?limit=2&from={first.text_at("next")}")
+    expect second.text_at("transects.0.name") == "c" and second.json_at("next") == "null"
+  })
+}
+
+const moved_baseline = `{"points":[{"x":0,"y":50},{"x":10000,"y":50}]}`
+
+test "the baseline is fixed while it has a transect" {
+  with_server(() => {
+    _ = put_baseline()
+    _ = put_transect("a", 100)
+    expect put_baseline(moved_baseline).text_at("error") == "baseline_fixed"
+    expect put_baseline().status() == 204
+    _ = anonymous().delete("/transects/a")
+    expect put_baseline(moved_baseline).status() == 204
+  })
+}
+
+test "when one caller moves the baseline as another casts from it, only one succeeds" {
+  with_server(() => {
+    _ = put_baseline()
+    statuses = simulate(only: [], () => tasks.map_index(2, i => {
+      if i == 0 { put_baseline(moved_baseline).status() } else { put_transect("a", 100).status() }
+    }))
+
+    expect statuses == [204, 422] or statuses == [409, 201]
   })
 }

@@ -2,6 +2,7 @@
 // integer cross products.
 part geometry_proofs
 
+import csv
 import json { Json }
 
 // 100,000 km, which is more than any map projection needs.
@@ -9,6 +10,7 @@ const max_coordinate = 10_000_000_000
 
 pub type Coordinate = Int where -max_coordinate <= it <= max_coordinate
 pub data Point is Json { x: Coordinate, y: Coordinate }
+pub Point is csv.Csv
 
 // 100 km. With this limit, every cross product fits in an Int or an i128.
 const max_reach = 10_000_000

@@ -7,12 +7,14 @@ import server/config
 import server/http
 import server/saved_state
 import ./baseline
+import ./shorelines
 import ./state { database }
 import ./transects
 
 fn add_routes(edit router: http.Router<()>) {
   baseline.add_routes(edit router)
   transects.add_routes(edit router)
+  shorelines.add_routes(edit router)
   router.health("/healthz", () => true)
 }
 

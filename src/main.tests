@@ -1,7 +1,7 @@
 // These tests run the real server on a simulated network, disk and clock.
 import json
 import tasks
-import server/scenarios { Reply, anonymous, kill, start }
+import server/scenarios { Reply, anonymous, count_files_containing, kill, power_loss, start, wait }
 
 with scenarios
 
@@ -104,5 +104,44 @@ test "when one caller moves the baseline as another casts from it, only one succ
     }))
 
     expect statuses == [204, 422] or statuses == [409, 201]
+  })
+}
+
+fn upload(name: Str, date: Str, file: Str, uncertainty_cm: Int = 100) -> Reply {
+  anonymous().put("/shorelines/{name}?date={date}&uncertainty_cm={uncertainty_cm}", file, :text)
+}
+
+// The file for a straight shore that's y from the baseline.
+fn shore(y: Int, from_x: Int = 0, to_x: Int = 10_000) -> Text { "x,y\n{from_x},{y}\n{to_x},{y}\n" }
+
+test "a shoreline's file is kept as it was sent, until it's replaced or removed" {
+  with_server(() => {
+    expect upload("s", "2000-01-01", shore(500)).status() == 201
+    power_loss()
+    start([])
+    expect anonymous().get("/shorelines/s/trace").body == shore(500)
+    expect anonymous().get("/shorelines").text_at("shorelines.0.date") == "2000-01-01"
+
+    expect upload("s", "2001-01-01", shore(600), 30).status() == 200
+    expect anonymous().get("/shorelines/s/trace").body == shore(600)
+    expect anonymous().get("/shorelines/s").int_at("uncertainty_cm") == 30
+
+    expect anonymous().delete("/shorelines/s").status() == 204
+    expect anonymous().delete("/shorelines/s").status() == 404
+    expect anonymous().get("/shorelines/s/trace").status() == 404
+    wait(1m)
+    expect count_files_containing("x,y\n") == 0
+  })
+}
+
+test "a bad upload is refused, and leaves the old shoreline" {
+  with_server(() => {
+    _ = upload("s", "2000-01-01", shore(500))
+    expect upload("s", "2001-02-30", shore(600)).status() == 400
+    expect upload("s", "2001-01-01", shore(600), 0).status() == 400
+    expect anonymous().put("/shorelines/s", shore(600), :text).status() == 400
+    refusal = upload("s", "2001-01-01", "x,y\n1,2\n3,4.5\n")
+    expect refusal.status() == 400 and refusal.contains("line 3")
+    expect anonymous().get("/shorelines/s/trace").body == shore(500)
   })
 }

@@ -1,6 +1,11 @@
-// A shoreline's trace, and the search for where a transect crosses it.
+// A shoreline's trace: reading its file, and finding where a transect crosses it.
+import csv
+import error
 import server/store
 import ./geometry { Bounds, Fraction, Line, Point, is_no_later, is_on_segment }
+
+const max_points = 100_000
+const max_columns = 100
 
 // A trace's segments are grouped in runs of this many, so that a search can skip most of them.
 const run_size = 256
@@ -30,6 +35,31 @@ pub fn Trace.new(take points: List<Point>) -> Trace {
   }
 
   Trace { points, runs }
+}
+
+// Reads a CSV file that has the columns x and y, and a row for each point in order.
+pub fn parse(file: [u8]) -> Trace {
+  text = file.utf8() else fail error.bad_request("a trace is CSV, in UTF-8")
+  points = read_points(text) catch failure {
+    fail match failure {
+      csv.ParseError(problem) => problem.error()
+      csv.RecordError(problem) => problem.error()
+      error.Error(problem) => problem
+    }
+  }
+
+  if points.size < 2 { fail error.bad_request("a trace needs at least two points") }
+  Trace.new(points)
+}
+
+fn read_points(text: Str) -> List<Point> {
+  var reader = csv.named_reader(text, ',', max_cells: max_columns), points = List<Point>()
+  while reader.next() {
+    if points.size == max_points { fail error.new(413, "a trace has at most 100,000 points") }
+    points.push(reader.decode<Point>())
+  }
+
+  points
 }
 
 // Whether `found` is the first place where the line meets any of the first `count` segments, or

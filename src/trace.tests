@@ -28,3 +28,23 @@ test "every segment of a long trace can be found, including those where two runs
   expect trace.first_crossing(northward(2 * points - 2)) is not none
   expect trace.first_crossing(northward(2 * points - 1)) is none
 }
+
+test "a file's columns are found by name" {
+  file = "\u{feff}id,y,x\r\n1,20,-10\r\n2,40,30\r\n"
+  expect parse(file).points == [point(-10, 20), point(30, 40)]
+}
+
+test "a file that isn't a trace is refused" {
+  file = each(
+    "",
+    "x,y\n1,2\n",
+    "1,2\n3,4\n5,6\n",
+    "x,y\n1,2\n3\n",
+    "x,y\n1,2\n3,\n",
+    "x,y\n1,2\n3,4.5\n",
+    "x,y\n1,2\n3,10000000001\n",
+    "x,y\n1,2\n,\n3,4\n",
+  )
+
+  expect parse(file) fails error.Error { status: 400, .. }
+}

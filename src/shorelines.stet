@@ -1,0 +1,99 @@
+// The routes for shorelines and their trace files.
+import error
+import json { Json }
+import time { Date }
+import server/attachments
+import server/http { Anyone, NoLimit, Request, Response }
+import server/rules
+import server/verbs { Verbs }
+import ./paging { PageQuery }
+import ./rates { Uncertainty }
+import ./state { database, Name, Shoreline }
+import ./trace
+
+const max_file_bytes = 8 << 20
+
+// There are no accounts, so all files count against one quota.
+const file_owner = "shorelines"
+
+pub fn add_routes(edit router: http.Router<()>) {
+  router.read("GET /shorelines", list)
+  router.read("GET /shorelines/:name", show)
+  router.stream("GET /shorelines/:name/trace", download)
+  router.write("DELETE /shorelines/:name", remove)
+  router.with(http.Options { max_body: max_file_bytes }, group => {
+    group.write("PUT /shorelines/:name", upload)
+  })
+}
+
+data ShorelineView is Json { name: Text, date: Date, uncertainty_cm: Uncertainty, sha256: Text }
+
+fn view(name: Str, shoreline: Shoreline) -> ShorelineView {
+  ShorelineView {
+    name,
+    date: shoreline.date,
+    uncertainty_cm: shoreline.uncertainty_cm,
+    sha256: shoreline.file.sha256,
+  }
+}
+
+data ShorelinePage { shorelines: List<ShorelineView>, next: Text? }
+ShorelinePage is Json { writes_null = true }
+
+fn list(_: Anyone, request: Request, query: PageQuery) -> ShorelinePage {
+  database.read(request, state => {
+    page = state.shorelines.all().page(query.from, query.limit, (name, it) => some(view(name, it)))
+    ShorelinePage { shorelines: page.items, next: page.next }
+  })
+}
+
+fn find(request: Request, name: Str) -> Shoreline {
+  error.found(database.read(request, state => state.shorelines.get(name)))
+}
+
+fn show(_: Anyone, request: Request, name: Name) -> ShorelineView {
+  view(name, find(request, name))
+}
+
+fn download(_: Anyone, edit out: http.Stream, request: Request, name: Name) {
+  file = find(request, name).file
+  attachments.send(request, database.upload_folder(), file, "text/csv", "{name}.csv", edit out)
+}
+
+data Survey is http.Query { date: Date, uncertainty_cm: Uncertainty }
+
+// This ignores an idempotency key. The name is the client's, so a repeat only saves the same again.
+fn upload(
+  _: Anyone<NoLimit>,
+  request: Request,
+  name: Name,
+  survey: Survey,
+  body: http.Body,
+) -> Response {
+  parsed = request.compute(() => trace.parse(body.bytes))
+  folder = database.upload_folder()
+  attachments.create_many(
+    rules.no_caller(),
+    file_owner,
+    folder,
+    [body.bytes],
+    database,
+    (state, _, files) => {
+      shoreline = Shoreline {
+        date: survey.date,
+        uncertainty_cm: survey.uncertainty_cm,
+        file: files[0],
+      }
+
+      is_new = state.put_shoreline(name, shoreline, parsed)
+      http.json_of(if is_new { 201 } else { 200 }, view(name, shoreline))
+    },
+  )
+}
+
+fn remove(_: Anyone<NoLimit>, request: Request, name: Name) -> Response {
+  database.write(request, rules.no_caller(), (state, _) => {
+    state.remove_shoreline(name)
+    http.empty(204)
+  })
+}

@@ -50,6 +50,11 @@ pub data Fraction { part: Int, whole: Int } where 0 <= part <= whole and whole >
 
 pub fn Fraction.to_float(self) -> F64 { F64(@part) / F64(@whole) }
 
+// The x and y of a place on the line, to show to a reader.
+pub fn Line.position(self, at: Fraction) -> (F64, F64) {
+  (F64(@start.x) + F64(@dx()) * at.to_float(), F64(@start.y) + F64(@dy()) * at.to_float())
+}
+
 // Whether `found` is a place, and is at or before `other`.
 pub spec fn is_no_later(found: Fraction?, other: Fraction) -> Bool {
   found is some(at) and at.part * other.whole <= other.part * at.whole

@@ -7,6 +7,7 @@ import server/config
 import server/http
 import server/saved_state
 import ./baseline
+import ./reports
 import ./shorelines
 import ./state { database }
 import ./transects
@@ -15,6 +16,7 @@ fn add_routes(edit router: http.Router<()>) {
   baseline.add_routes(edit router)
   transects.add_routes(edit router)
   shorelines.add_routes(edit router)
+  reports.add_routes(edit router)
   router.health("/healthz", () => true)
 }
 

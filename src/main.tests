@@ -145,3 +145,61 @@ test "a bad upload is refused, and leaves the old shoreline" {
     expect anonymous().get("/shorelines/s/trace").body == shore(500)
   })
 }
+
+// Returns each crossing's shoreline and distance, in the order that they're listed.
+fn crossings(transect: Str) -> List<Text> {
+  reply = anonymous().get("/transects/{transect}/crossings")
+  List.filled_by(reply.int_at("crossings.size"), i => {
+    "{reply.text_at("crossings.{i}.shoreline")} {reply.json_at("crossings.{i}.distance_cm")}"
+  })
+}
+
+test "a crossing is found, whether the shoreline or the transect comes first" {
+  with_server(() => {
+    _ = put_baseline()
+    _ = put_line("before", 100, 0, 700, 800)
+    _ = upload("s", "2000-01-01", shore(333), 25)
+    _ = put_line("after", 100, 0, 700, 800)
+    for name in ["before", "after"] {
+      expect anonymous().get("/transects/{name}/crossings").json_at("crossings")
+        == `[{"shoreline":"s","date":"2000-01-01","uncertainty_cm":25,"x":349.75,"y":333.00,"distance_cm":416.25}]`
+    }
+  })
+}
+
+test "crossings are listed by date, and follow their shorelines and transects" {
+  with_server(() => {
+    _ = put_baseline()
+    _ = put_transect("a", 100)
+    _ = put_transect("ab", 900)
+    _ = upload("new", "2004-01-01", shore(600))
+    _ = upload("old", "2000-01-01", shore(500, 0, 200))
+    expect crossings("a") == ["old 500.00", "new 600.00"] and crossings("ab") == ["new 600.00"]
+
+    _ = upload("old", "2000-01-01", shore(400, 800, 1000))
+    expect crossings("a") == ["new 600.00"] and crossings("ab") == ["old 400.00", "new 600.00"]
+
+    _ = anonymous().delete("/transects/a")
+    expect anonymous().get("/transects/a/crossings").status() == 404
+    _ = put_line("a", 100, 0, 100, 599)
+    expect crossings("a").is_empty()
+
+    _ = anonymous().delete("/shorelines/new")
+    expect crossings("ab") == ["old 400.00"]
+  })
+}
+
+test "whatever fails, a correction is saved whole or not at all" {
+  with_server(() => {
+    _ = put_baseline()
+    _ = put_transect("a", 100)
+    _ = upload("s", "2000-01-01", shore(500))
+    reply = simulate(() => upload("s", "2001-01-01", shore(600)))
+
+    is_corrected = anonymous().get("/shorelines/s").text_at("date") == "2001-01-01"
+    y = if is_corrected { 600 } else { 500 }
+    expect is_corrected or reply.end is not :status(200)
+    expect anonymous().get("/shorelines/s/trace").body == shore(y)
+    expect crossings("a") == ["s {y}.00"]
+  })
+}

@@ -6,7 +6,7 @@ import server/attachments
 import server/saved_state { Tx }
 import server/store
 import ./geometry { Line, Point }
-import ./rates { Uncertainty }
+import ./rates { Crossing, Uncertainty }
 import ./trace { Trace }
 
 const max_baseline_points = 10_000
@@ -19,7 +19,8 @@ pub type Name = Text where 1 <= it.size <= 100
 pub type BaselinePoints = List<Point> where 2 <= it.size <= max_baseline_points
 pub data Baseline is Json { points: BaselinePoints }
 
-pub data Transect { line: Line }
+// `revision` changes when the transect's crossings do, and at no other time.
+pub data Transect { line: Line, revision: Int }
 
 pub data Shoreline { date: Date, uncertainty_cm: Uncertainty, file: attachments.File }
 
@@ -31,6 +32,11 @@ pub type State {
   pub readonly transects: store.Table<Text, Transect> = store.Table(),  // by name
   pub readonly shorelines: store.Table<Text, Shoreline> = store.Table(),  // by name
   traces: store.Table<Text, Trace> = store.Table(),  // what each shoreline's file says
+  crossings: store.Table<(Text, Text), Crossing> = store.Table(),  // by transect, then shoreline
+
+  // Revisions come from one counter, so a transect that takes a removed one's name can't get its
+  // revision too.
+  last_revision: Int = 0,
 }
 
 pub State is store.Tables
@@ -72,13 +78,21 @@ pub fn State.add_transect(edit self, name: Str, line: Line) -> Bool {
     fail error.conflict("there's no room for more transects", code: "too_many_transects")
   }
 
-  @transects.insert(name, Transect { line })
+  @last_revision += 1
+  @transects.insert(name, Transect { line, revision: @last_revision })
+  for (shoreline_name, shoreline) in @shorelines.all().to_list() {
+    found = @traces.read(shoreline_name, trace => shoreline.crossing(trace, line))
+      else panic("a shoreline has a trace")
+    if found is some(crossing) { @crossings.put((name, shoreline_name), crossing) }
+  }
+
   true
 }
 
 pub fn State.remove_transect(edit self, name: Str) {
   if not @transects.has(name) { fail error.not_found() }
   @transects.remove(name)
+  for key in @crossings.all().under(name).keys() { @crossings.remove(key) }
 }
 
 // Adds a shoreline or replaces it. Returns whether it's new.
@@ -95,6 +109,7 @@ pub fn State.put_shoreline(
 
   @shorelines.put(name, shoreline)
   @traces.put(name, trace)
+  @update_crossings(name)
   is_new
 }
 
@@ -102,13 +117,46 @@ pub fn State.remove_shoreline(edit self, name: Str) {
   if not @shorelines.has(name) { fail error.not_found() }
   @shorelines.remove(name)
   @traces.remove(name)
+  @update_crossings(name)
+}
+
+fn Shoreline.crossing(self, trace: Trace, line: Line) -> Crossing? {
+  Crossing { date: @date, uncertainty_cm: @uncertainty_cm, at: try trace.first_crossing(line) }
+}
+
+fn crossing_of(line: Line, shoreline: Shoreline?, trace: Trace?) -> Crossing? {
+  (try shoreline).crossing(try trace, line)
+}
+
+// Brings one shoreline's crossings up to date, once it has been added, corrected or removed.
+fn State.update_crossings(edit self, name: Str) {
+  shoreline = @shorelines.get(name)
+  trace = @traces.get(name)
+  @last_revision += 1
+  for (transect_name, transect) in @transects.all().to_list() {
+    found = crossing_of(transect.line, shoreline, trace)
+    if found == @crossings.get((transect_name, name)) { continue }
+    match found {
+      some(crossing) => @crossings.put((transect_name, name), crossing)
+      none => @crossings.remove((transect_name, name))
+    }
+
+    @transects.put(transect_name, Transect { line: transect.line, revision: @last_revision })
+  }
+}
+
+// Returns each of a transect's crossings with its shoreline's name, by date and then by name.
+pub fn State.crossings_of(self, transect: Str) -> List<(Text, Crossing)> {
+  var found = @crossings.all().under(transect).map(row => (row.key().1, row.value()))
+  found.sort_by_int(((_, crossing)) => crossing.date.day_number())
+  found
 }
 
 pub State is saved_state.Stored {
   keeps_files = true
 
   fn rules(before: State, after: State, edit tx: Tx) {
-    State { baselines, transects: _, shorelines, traces } = after
+    State { baselines, transects, shorelines, traces, crossings, last_revision } = after
 
     is_fixed = baselines.all_changes(before.baselines, (_, _, _) => before.transects.size() == 0)
     kept_fixed = tx.keeps_rule("the baseline doesn't move under a transect", is_fixed)
@@ -124,5 +172,19 @@ pub State is saved_state.Stored {
       )
     kept_whole = tx.keeps_rule("a shoreline and its trace come and go together", is_whole)
     proved require kept_whole
+
+    is_revised = crossings.all_changes(before.crossings, ((name, _), _, _) => {
+      transect = transects.get(name) else return true
+      transect.revision > before.last_revision
+    })
+
+    is_unused = before.last_revision <= last_revision
+      and transects.all_changes(before.transects, (_, _, changed) => {
+        transect = changed else return true
+        before.last_revision < transect.revision <= last_revision
+      })
+
+    kept_revised = tx.keeps_rule("changed crossings get a new revision", is_revised and is_unused)
+    proved require kept_revised
   }
 }

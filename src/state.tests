@@ -14,7 +14,7 @@ test "the baseline doesn't move under a transect" {
   baseline = Baseline { points: [line.start, line.end] }
   var before = State {}
   expect is_allowed(before, state => state.baselines.put(baseline_key, baseline))
-  before.transects.insert("a", Transect { line })
+  before.transects.insert("a", Transect { line, revision: 0 })
   expect not is_allowed(before, state => state.baselines.put(baseline_key, baseline))
 }
 
@@ -30,4 +30,16 @@ test "a shoreline and its trace come and go together" {
   expect is_allowed(State {}, state => _ = state.put_shoreline("s", shoreline(), level_trace()))
   expect not is_allowed(State {}, state => state.shorelines.put("s", shoreline()))
   expect not is_allowed(State {}, state => state.traces.put("s", level_trace()))
+}
+
+test "changed crossings get a new revision" {
+  var before = State { last_revision: 5 }
+  before.transects.insert("a", Transect { line, revision: 3 })
+  crossing = shoreline().crossing(level_trace(), line) else panic("it crosses")
+  revision = each(3, 4, 5, 6, 7)
+  expect (revision == 6) == is_allowed(before, state => {
+    state.last_revision = 6
+    state.crossings.put(("a", "s"), crossing)
+    state.transects.put("a", Transect { line, revision })
+  })
 }

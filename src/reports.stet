@@ -1,0 +1,46 @@
+// The routes that report crossings and rates.
+import error
+import json { Json }
+import time { Date }
+import server/http { Anyone, Request }
+import server/verbs { Verbs }
+import ./geometry { Line }
+import ./rates { Crossing, Hundredths, Uncertainty, rounded }
+import ./state { database, Name }
+
+pub fn add_routes(edit router: http.Router<()>) {
+  router.read("GET /transects/:name/crossings", show_crossings)
+}
+
+data CrossingView is Json {
+  shoreline: Text,
+  date: Date,
+  uncertainty_cm: Uncertainty,
+  x: Hundredths,
+  y: Hundredths,
+  distance_cm: Hundredths,
+}
+
+fn crossing_view(line: Line, shoreline: Str, crossing: Crossing) -> CrossingView {
+  (x, y) = line.position(crossing.at)
+  CrossingView {
+    shoreline,
+    date: crossing.date,
+    uncertainty_cm: crossing.uncertainty_cm,
+    x: rounded(x),
+    y: rounded(y),
+    distance_cm: rounded(crossing.distance(line)),
+  }
+}
+
+data CrossingList is Json { crossings: List<CrossingView> }
+
+fn show_crossings(_: Anyone, request: Request, name: Name) -> CrossingList {
+  database.read(request, state => {
+    line = error.found(state.transects.get(name)).line
+    crossings = state.crossings_of(name)
+    CrossingList {
+      crossings: crossings.map(((shoreline, it)) => crossing_view(line, shoreline, it)),
+    }
+  })
+}

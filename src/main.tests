@@ -1,7 +1,9 @@
 // These tests run the real server on a simulated network, disk and clock.
 import json
 import tasks
-import server/scenarios { Reply, anonymous, count_files_containing, kill, power_loss, start, wait }
+import server/scenarios {
+  Reply, anonymous, count_files_containing, kill, move_clock, power_loss, start, wait,
+}
 
 with scenarios
 
@@ -201,5 +203,82 @@ test "whatever fails, a correction is saved whole or not at all" {
     expect is_corrected or reply.end is not :status(200)
     expect anonymous().get("/shorelines/s/trace").body == shore(y)
     expect crossings("a") == ["s {y}.00"]
+  })
+}
+
+fn rates_of(transect: Str) -> Reply { anonymous().get("/transects/{transect}/rates") }
+
+fn end_point_rate(transect: Str) -> Text {
+  rates_of(transect).json_at("rates.end_point_cm_per_year")
+}
+
+test "a transect has no rate until it has two crossings" {
+  with_server(() => {
+    expect rates_of("a").status() == 404
+    _ = put_baseline()
+    _ = put_transect("a", 100)
+    expect rates_of("a").json_at("rates") == "null"
+    _ = upload("old", "2000-01-01", shore(500))
+    expect rates_of("a").json_at("rates") == "null" and rates_of("a").int_at("crossing_count") == 1
+    _ = upload("new", "2004-01-01", shore(400))
+    expect rates_of("a").json_at("rates")
+      == `{"earliest":"2000-01-01","latest":"2004-01-01","end_point_cm_per_year":-25.00,"weighted_cm_per_year":-25.00}`
+    _ = anonymous().delete("/shorelines/old")
+    expect rates_of("a").json_at("rates") == "null"
+  })
+}
+
+// Two transects, which both advance by 25 cm a year.
+fn survey_coast() {
+  _ = put_baseline()
+  _ = put_transect("west", 100)
+  _ = put_transect("east", 900)
+  _ = upload("old", "2000-01-01", shore(500))
+  _ = upload("new", "2004-01-01", shore(600))
+}
+
+test "rates are kept until a shoreline that crosses their transect changes" {
+  with_server(() => {
+    survey_coast()
+    kept = rates_of("east").body
+    expect end_point_rate("west") == "25.00"
+    move_clock(400 * 24h)
+
+    _ = upload("cove", "2008-01-01", shore(900, 0, 200))
+    expect end_point_rate("west") == "50.00" and rates_of("east").body == kept
+    _ = upload("cove", "2008-01-01", shore(100, 0, 200))
+    expect end_point_rate("west") == "-50.00" and rates_of("east").body == kept
+    _ = anonymous().delete("/shorelines/cove")
+    expect end_point_rate("west") == "25.00" and rates_of("east").body == kept
+
+    // It no longer crosses "east", and that's a change to "east" too.
+    _ = upload("new", "2004-01-01", shore(600, 0, 200))
+    expect rates_of("east").json_at("rates") == "null"
+  })
+}
+
+test "a transect that takes a removed one's name doesn't get its rates" {
+  with_server(() => {
+    survey_coast()
+    expect end_point_rate("west") == "25.00"
+    _ = anonymous().delete("/transects/west")
+    _ = put_line("west", 100, 0, 700, 800)
+    expect end_point_rate("west") == "31.25"
+  })
+}
+
+test "callers who upload, cast and read at once leave no rate out of date" {
+  with_server(() => {
+    survey_coast()
+    _ = simulate(only: [], () => tasks.map_index(4, i => match i {
+      0 => expect upload("newest", "2008-01-01", shore(900)).status() == 201
+      1 => expect upload("old", "2000-01-01", shore(100)).status() == 200
+      2 => expect put_transect("middle", 500).status() == 201
+      else => for _ in 0..3 {
+        expect end_point_rate("west") is "25.00" | "50.00" | "125.00" | "100.00"
+      }
+    }))
+
+    for name in ["west", "middle", "east"] { expect end_point_rate(name) == "100.00" }
   })
 }

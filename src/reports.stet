@@ -5,11 +5,13 @@ import time { Date }
 import server/http { Anyone, Request }
 import server/verbs { Verbs }
 import ./geometry { Line }
+import ./kept_rates { KeptRates }
 import ./rates { Crossing, Hundredths, Uncertainty, rounded }
 import ./state { database, Name }
 
 pub fn add_routes(edit router: http.Router<()>) {
   router.read("GET /transects/:name/crossings", show_crossings)
+  router.read("GET /transects/:name/rates", show_rates)
 }
 
 data CrossingView is Json {
@@ -43,4 +45,8 @@ fn show_crossings(_: Anyone, request: Request, name: Name) -> CrossingList {
       crossings: crossings.map(((shoreline, it)) => crossing_view(line, shoreline, it)),
     }
   })
+}
+
+fn show_rates(_: Anyone, name: Name) -> KeptRates {
+  error.found(kept_rates.get(database.state(), name))
 }

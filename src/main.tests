@@ -282,3 +282,24 @@ test "callers who upload, cast and read at once leave no rate out of date" {
     for name in ["west", "middle", "east"] { expect end_point_rate(name) == "100.00" }
   })
 }
+
+fn correct(name: Str, body: Str) -> Reply { anonymous().patch("/shorelines/{name}", body) }
+
+test "a shoreline's date or uncertainty can be corrected without its file" {
+  with_server(() => {
+    survey_coast()
+    expect end_point_rate("west") == "25.00"
+    expect correct("new", `{"date":"2008-01-01"}`).int_at("uncertainty_cm") == 100
+    expect end_point_rate("west") == "12.50"
+
+    _ = upload("middle", "2004-01-01", shore(900))
+    expect rates_of("west").json_at("rates.weighted_cm_per_year") == "12.50"
+    expect correct("new", `{"uncertainty_cm":10000000}`).text_at("date") == "2008-01-01"
+    expect rates_of("west").json_at("rates.weighted_cm_per_year") == "100.00"
+
+    expect correct("new", `{"uncertainty_cm":0}`).status() == 400
+    expect correct("new", `{"date":null}`).status() == 400
+    expect correct("missing", `{"date":"2008-01-01"}`).status() == 404
+    expect anonymous().get("/shorelines/new/trace").body == shore(600)
+  })
+}

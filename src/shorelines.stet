@@ -20,6 +20,7 @@ pub fn add_routes(edit router: http.Router<()>) {
   router.read("GET /shorelines", list)
   router.read("GET /shorelines/:name", show)
   router.stream("GET /shorelines/:name/trace", download)
+  router.write("PATCH /shorelines/:name", correct)
   router.write("DELETE /shorelines/:name", remove)
   router.with(http.Options { max_body: max_file_bytes }, group => {
     group.write("PUT /shorelines/:name", upload)
@@ -89,6 +90,16 @@ fn upload(
       http.json_of(if is_new { 201 } else { 200 }, view(name, shoreline))
     },
   )
+}
+
+data Correction { date: Date?, uncertainty_cm: Uncertainty? }
+Correction is Json { null_is_none = false }
+
+fn correct(_: Anyone<NoLimit>, request: Request, name: Name, correction: Correction) -> Response {
+  database.write(request, rules.no_caller(), (state, _) => {
+    shoreline = state.correct_shoreline(name, correction.date, correction.uncertainty_cm)
+    http.json_of(200, view(name, shoreline))
+  })
 }
 
 fn remove(_: Anyone<NoLimit>, request: Request, name: Name) -> Response {

@@ -113,6 +113,21 @@ pub fn State.put_shoreline(
   is_new
 }
 
+// Changes what's given, and returns the shoreline as it then is.
+pub fn State.correct_shoreline(
+  edit self,
+  name: Str,
+  date: Date?,
+  uncertainty_cm: Uncertainty?,
+) -> Shoreline {
+  var shoreline = error.found(@shorelines.get(name))
+  shoreline.date = date else shoreline.date
+  shoreline.uncertainty_cm = uncertainty_cm else shoreline.uncertainty_cm
+  @shorelines.put(name, shoreline)
+  @update_crossings(name)
+  shoreline
+}
+
 pub fn State.remove_shoreline(edit self, name: Str) {
   if not @shorelines.has(name) { fail error.not_found() }
   @shorelines.remove(name)

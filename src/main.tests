@@ -1,4 +1,5 @@
 // These tests run the real server on a simulated network, disk and clock.
+import csv
 import json
 import tasks
 import server/scenarios {
@@ -301,5 +302,30 @@ test "a shoreline's date or uncertainty can be corrected without its file" {
     expect correct("new", `{"date":null}`).status() == 400
     expect correct("missing", `{"date":"2008-01-01"}`).status() == 404
     expect anonymous().get("/shorelines/new/trace").body == shore(600)
+  })
+}
+
+// Returns the sheet's rows, each with its cells joined by commas.
+fn exported() -> List<Text> {
+  csv.rows(anonymous().get("/rates.csv").body, ',').map(row => row.join(","))
+}
+
+test "the sheet has every transect's crossings and rates, and blanks where there's no rate" {
+  with_server(() => {
+    expect exported().size == 1
+    survey_coast()
+    _ = put_line("short", 500, 0, 500, 550)
+    _ = put_line("=dry", 500, 0, 500, 50)
+    _ = upload("cove", "2002-01-01", shore(900, 0, 200), 40)
+    expect exported() == [
+      "transect,crossing_count,earliest,latest,end_point_cm_per_year,weighted_cm_per_year,shoreline,date,uncertainty_cm,x,y,distance_cm",
+      "'=dry,0,,,,,,,,,,",
+      "east,2,2000-01-01,2004-01-01,25.00,25.00,old,2000-01-01,100,900.00,500.00,500.00",
+      "east,2,2000-01-01,2004-01-01,25.00,25.00,new,2004-01-01,100,900.00,600.00,600.00",
+      "short,1,,,,,old,2000-01-01,100,500.00,500.00,500.00",
+      "west,3,2000-01-01,2004-01-01,25.00,25.09,old,2000-01-01,100,100.00,500.00,500.00",
+      "west,3,2000-01-01,2004-01-01,25.00,25.09,cove,2002-01-01,40,100.00,900.00,900.00",
+      "west,3,2000-01-01,2004-01-01,25.00,25.09,new,2004-01-01,100,100.00,600.00,600.00",
+    ]
   })
 }

@@ -1,8 +1,11 @@
 // The routes that report crossings and rates.
+import csv
 import error
 import json { Json }
 import time { Date }
+import server/exports
 import server/http { Anyone, Request }
+import server/sheets
 import server/verbs { Verbs }
 import ./geometry { Line }
 import ./kept_rates { KeptRates }
@@ -12,6 +15,7 @@ import ./state { database, Name }
 pub fn add_routes(edit router: http.Router<()>) {
   router.read("GET /transects/:name/crossings", show_crossings)
   router.read("GET /transects/:name/rates", show_rates)
+  router.with(exports.long, group => group.stream("GET /rates.csv", export_sheet))
 }
 
 data CrossingView is Json {
@@ -49,4 +53,73 @@ fn show_crossings(_: Anyone, request: Request, name: Name) -> CrossingList {
 
 fn show_rates(_: Anyone, name: Name) -> KeptRates {
   error.found(kept_rates.get(database.state(), name))
+}
+
+const transect_columns: List<Text> = ["transect", "crossing_count"]
+
+const rate_columns: List<Text> = [
+  "earliest", "latest", "end_point_cm_per_year", "weighted_cm_per_year",
+]
+
+const crossing_columns: List<Text> = [
+  "shoreline", "date", "uncertainty_cm", "x", "y", "distance_cm",
+]
+
+fn blanks(columns: [Text]) -> List<Text> { List.filled(columns.size, "") }
+
+fn transect_cells(name: Str, kept: KeptRates) -> List<Text> {
+  var cells: List<Text> = [name, "{kept.crossing_count}"]
+  cells.append(match kept.rates {
+    some(it) => [
+      "{it.earliest}",
+      "{it.latest}",
+      "{it.end_point_cm_per_year}",
+      "{it.weighted_cm_per_year}",
+    ]
+    none => blanks(rate_columns)
+  })
+
+  cells
+}
+
+fn CrossingView.cells(self) -> List<Text> {
+  [@shoreline, "{@date}", "{@uncertainty_cm}", "{@x}", "{@y}", "{@distance_cm}"]
+}
+
+fn add_row(edit sheet: csv.Writer, start: [Text], rest: [Text]) {
+  for cell in start { sheet.write_cell(cell) }
+  for cell in rest { sheet.write_cell(cell) }
+  sheet.end_row()
+}
+
+// A row for each crossing, which repeats its transect's rates. A transect that nothing crosses
+// still gets a row.
+fn export_sheet(_: Anyone, edit out: http.Stream) {
+  snapshot = database.state()
+  var leading = Map<Text, List<Text>>()
+  for name in snapshot.transects.all().keys() {
+    kept = kept_rates.get(snapshot, name) else panic("the transect was just listed")
+    leading[name] = transect_cells(name, kept)
+  }
+
+  var sheet =
+    csv.Writer.for_people(',', [:words, :general, :general, :general, :general, :general, :words])
+  sheet.write_row(transect_columns + rate_columns + crossing_columns)
+  sheets.send(
+    database.upload_folder().path,
+    "",
+    exports.File { name: "rates.csv" },
+    take sheet,
+    snapshot,
+    (state, rows) => rows.of(state.transects.all(), (name, transect, cells) => {
+      start = leading.get(name) else panic("every transect was listed")
+      crossings = state.crossings_of(name)
+      if crossings.is_empty() { add_row(edit cells, start, blanks(crossing_columns)) }
+      for (shoreline, crossing) in crossings {
+        add_row(edit cells, start, crossing_view(transect.line, shoreline, crossing).cells())
+      }
+    }),
+    () => true,
+    edit out,
+  )
 }

@@ -2,6 +2,7 @@
 import csv
 import error
 import json { Json }
+import tasks
 import time { Date }
 import server/exports
 import server/http { Anyone, Request }
@@ -15,7 +16,12 @@ import ./state { database, Name }
 pub fn add_routes(edit router: http.Router<()>) {
   router.read("GET /transects/:name/crossings", show_crossings)
   router.read("GET /transects/:name/rates", show_rates)
-  router.with(exports.long, group => group.stream("GET /rates.csv", export_sheet))
+
+  // The largest sheet has ten million rows.
+  router.with(
+    http.Options { ..exports.long, cpu: 60s },
+    group => group.stream("GET /rates.csv", export_sheet),
+  )
 }
 
 data CrossingView is Json {
@@ -98,6 +104,7 @@ fn export_sheet(_: Anyone, edit out: http.Stream) {
   snapshot = database.state()
   var leading = Map<Text, List<Text>>()
   for name in snapshot.transects.all().keys() {
+    if not tasks.yield_now() { fail error.stopped("the export was canceled") }
     kept = kept_rates.get(snapshot, name) else panic("the transect was just listed")
     leading[name] = transect_cells(name, kept)
   }

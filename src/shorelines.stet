@@ -8,7 +8,7 @@ import server/rules
 import server/verbs { Verbs }
 import ./paging { PageQuery }
 import ./rates { Uncertainty }
-import ./state { database, Name, Shoreline }
+import ./state { database, max_search_time, Name, Shoreline }
 import ./trace
 
 const max_file_bytes = 8 << 20
@@ -20,10 +20,12 @@ pub fn add_routes(edit router: http.Router<()>) {
   router.read("GET /shorelines", list)
   router.read("GET /shorelines/:name", show)
   router.stream("GET /shorelines/:name/trace", download)
-  router.write("PATCH /shorelines/:name", correct)
-  router.write("DELETE /shorelines/:name", remove)
-  router.with(http.Options { max_body: max_file_bytes }, group => {
-    group.write("PUT /shorelines/:name", upload)
+  router.with(http.Options { cpu: max_search_time }, group => {
+    group.write("PATCH /shorelines/:name", correct)
+    group.write("DELETE /shorelines/:name", remove)
+    group.with(http.Options { max_body: max_file_bytes }, uploads => {
+      uploads.write("PUT /shorelines/:name", upload)
+    })
   })
 }
 

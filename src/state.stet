@@ -13,6 +13,10 @@ const max_baseline_points = 10_000
 const max_transects = 10_000
 const max_shorelines = 1_000
 
+// The CPU time for a change that looks for crossings. Other changes wait for it, but the largest
+// ordinary one takes about 0.2 s.
+pub const max_search_time = 5s
+
 // What a researcher calls a transect or a shoreline.
 pub type Name = Text where 1 <= it.size <= 100
 

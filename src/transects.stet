@@ -6,13 +6,16 @@ import server/rules
 import server/verbs { Verbs }
 import ./geometry { Line, Point }
 import ./paging { PageQuery }
-import ./state { database, Name }
+import ./state { database, max_search_time, Name }
 
 pub fn add_routes(edit router: http.Router<()>) {
   router.read("GET /transects", list)
   router.read("GET /transects/:name", show)
-  router.write("PUT /transects/:name", add)
   router.write("DELETE /transects/:name", remove)
+  router.with(
+    http.Options { cpu: max_search_time },
+    group => group.write("PUT /transects/:name", add),
+  )
 }
 
 data TransectView is Json { name: Text, start: Point, end: Point }

@@ -1,0 +1,132 @@
+#!/usr/bin/env python3
+"""Runs the built server with the most transects, the longest traces and the longest baseline.
+
+SHORELINES says how many shorelines to upload, and LONG how many of those have the most points.
+"""
+import datetime, http.client, json, os, subprocess, time
+
+TRANSECTS, POINTS, BASELINE_POINTS = 10_000, 100_000, 10_000
+MAX_SHORELINES, MAX_FILE_BYTES = 1_000, 8 << 20
+SHORELINES = int(os.environ.get("SHORELINES", 20))
+LONG = int(os.environ.get("LONG", 5))
+WEST, SOUTH, WIDTH = 9_000_000_000, -9_000_000_000, 10_000_000
+
+
+def call(method, path, body=None, expect=200, connection=None):
+    connection = connection or connect()
+    is_json = isinstance(body, dict)
+    headers = {"content-type": "application/json" if is_json else "text/csv"}
+    connection.request(method, path, json.dumps(body) if is_json else body, headers)
+    reply = connection.getresponse()
+    assert reply.status == expect, (method, path, reply.status, reply.read(500))
+    return reply
+
+
+def connect():
+    return http.client.HTTPConnection("127.0.0.1", int(os.environ["PORT"]), timeout=600)
+
+
+def start():
+    server = subprocess.Popen([os.environ["PROGRAM"]], env={**os.environ, "DATA": "data"})
+    while server.poll() is None:
+        try:
+            call("GET", "/healthz")
+            return server
+        except (OSError, AssertionError):
+            time.sleep(0.1)
+    raise SystemExit("the server didn't start")
+
+
+def step(what, last=[time.time()]):
+    print(f"{time.time() - last[0]:6.2f} s  {what}", flush=True)
+    last[0] = time.time()
+
+
+def transect(i):
+    """Each runs 100 km out to sea, and leans 1 m east."""
+    x = WEST + i * (WIDTH // TRANSECTS)
+    return {"start": {"x": x, "y": SOUTH}, "end": {"x": x + 100, "y": SOUTH + 10_000_000}}
+
+
+def trace(n, points):
+    """Shoreline n is surveyed 4 days after the one before, and is 8 cm further out."""
+    y = SOUTH + 5_000 + 8 * n
+    return "x,y\n" + "".join(f"{WEST + i * WIDTH // (points - 1)},{y}\n" for i in range(points))
+
+
+def upload(n, file, expect=201):
+    date = datetime.date(2000, 1, 1) + datetime.timedelta(4 * n)
+    call("PUT", f"/shorelines/s{n}?date={date}&uncertainty_cm={n + 1}", file, expect)
+
+
+def check_sheet():
+    rows = 0
+    sheet = call("GET", "/rates.csv")
+    next(sheet)
+    for row in sheet:
+        rows += 1
+        assert b",730.50,730.50," in row, row
+    assert rows == TRANSECTS * SHORELINES, rows
+
+
+server = start()
+try:
+    points = [{"x": WEST + i * WIDTH // (BASELINE_POINTS - 1), "y": SOUTH} for i in range(BASELINE_POINTS)]
+    call("PUT", "/baseline", {"points": points + points[:1]}, 400)
+    call("PUT", "/baseline", {"points": points}, 204)
+    step("the baseline")
+
+    connection = connect()
+    for i in range(TRANSECTS):
+        call("PUT", f"/transects/t{i}", transect(i), 201, connection).read()
+    call("PUT", "/transects/one-too-many", transect(0), 409)
+    step(f"{TRANSECTS} transects")
+
+    for n in range(SHORELINES):
+        upload(n, trace(n, POINTS if n < LONG else 1_000))
+    upload(0, trace(0, POINTS + 1), 413)
+    if SHORELINES == MAX_SHORELINES:
+        upload(SHORELINES, trace(0, 2), 409)
+    step(f"{SHORELINES} shorelines")
+
+    padding = "," + "n" * (MAX_FILE_BYTES // POINTS - 24) + "\n"
+    largest_file = trace(0, POINTS).replace("\n", padding).ljust(MAX_FILE_BYTES, "\n")
+    upload(0, largest_file, 200)
+    assert call("GET", "/shorelines/s0/trace").read() == largest_file.encode()
+    step("the largest file, up and down")
+
+    # Every segment crosses every transect, which is a billion crossings to compare. Whether that
+    # runs out of time depends on the machine, so it's only tried on request.
+    if os.environ.get("SCRIBBLE"):
+        zigzag = "x,y\n" + "".join(f"{WEST + i % 2 * WIDTH},{SOUTH + 1 + i}\n" for i in range(POINTS))
+        upload(0, zigzag, 422)
+        assert call("GET", "/shorelines/s0/trace").read() == largest_file.encode()
+        step("a scribble, which is refused")
+
+    call("PATCH", "/shorelines/s0", {"uncertainty_cm": 77})
+    step("a correction")
+
+    call("DELETE", "/transects/t9999", expect=204)
+    call("PUT", "/transects/t9999", transect(9999), 201)
+    assert len(json.load(call("GET", "/transects/t9999/crossings"))["crossings"]) == SHORELINES
+    step("a transect across every shoreline")
+
+    kept = call("GET", "/transects/t0/rates").read()
+    check_sheet()
+    step("the sheet")
+
+    # New connections reach different cores, which all have to have the same kept rates.
+    assert all(call("GET", "/transects/t0/rates").read() == kept for _ in range(50))
+
+    server.kill()
+    server.wait()
+    server = start()
+    assert json.load(call("GET", "/transects/t0/rates"))["rates"] == json.loads(kept)["rates"]
+    step("a restart")
+
+    call("DELETE", "/shorelines/s0", expect=204)
+    assert json.load(call("GET", "/transects/t0/rates"))["crossing_count"] == SHORELINES - 1
+    step("a removal")
+finally:
+    server.kill()
+    server.wait()

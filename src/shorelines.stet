@@ -50,16 +50,12 @@ fn list(_: Anyone, request: Request, query: PageQuery) -> ShorelinePage {
   })
 }
 
-fn find(request: Request, name: Str) -> Shoreline {
-  error.found(database.read(request, state => state.shorelines.get(name)))
-}
-
 fn show(_: Anyone, request: Request, name: Name) -> ShorelineView {
-  view(name, find(request, name))
+  error.found(database.read(request, state => state.shorelines.read(name, it => view(name, it))))
 }
 
 fn download(_: Anyone, edit out: http.Stream, request: Request, name: Name) {
-  file = find(request, name).file
+  file = error.found(database.read(request, state => state.shorelines.read(name, it => it.file)))
   attachments.send(request, database.upload_folder(), file, "text/csv", "{name}.csv", edit out)
 }
 
@@ -86,9 +82,10 @@ fn upload(
         date: survey.date,
         uncertainty_cm: survey.uncertainty_cm,
         file: files[0],
+        trace: parsed,
       }
 
-      is_new = state.put_shoreline(name, shoreline, parsed)
+      is_new = state.put_shoreline(name, shoreline)
       http.json_of(if is_new { 201 } else { 200 }, view(name, shoreline))
     },
   )

@@ -26,7 +26,8 @@ pub data Baseline is Json { points: BaselinePoints }
 // `revision` changes when the transect's crossings do, and at no other time.
 pub data Transect { line: Line, revision: Int }
 
-pub data Shoreline { date: Date, uncertainty_cm: Uncertainty, file: attachments.File }
+// `trace` is what `file` says.
+pub data Shoreline { date: Date, uncertainty_cm: Uncertainty, file: attachments.File, trace: Trace }
 
 // There's one baseline. It's in a table so that a change to something else doesn't copy it.
 const baseline_key = 0
@@ -35,7 +36,6 @@ pub type State {
   baselines: store.Table<Int, Baseline> = store.Table(),
   pub readonly transects: store.Table<Text, Transect> = store.Table(),  // by name
   pub readonly shorelines: store.Table<Text, Shoreline> = store.Table(),  // by name
-  traces: store.Table<Text, Trace> = store.Table(),  // what each shoreline's file says
   crossings: store.Table<(Text, Text), Crossing> = store.Table(),  // by transect, then shoreline
 
   // Revisions come from one counter, so a transect that takes a removed one's name can't get its
@@ -84,10 +84,8 @@ pub fn State.add_transect(edit self, name: Str, line: Line) -> Bool {
 
   @last_revision += 1
   @transects.insert(name, Transect { line, revision: @last_revision })
-  for (shoreline_name, shoreline) in @shorelines.all().to_list() {
-    found = @traces.read(shoreline_name, trace => shoreline.crossing(trace, line))
-      else panic("a shoreline has a trace")
-    if found is some(crossing) { @crossings.put((name, shoreline_name), crossing) }
+  for row in @shorelines.all() {
+    if row.value().crossing(line) is some(crossing) { @crossings.put((name, row.key()), crossing) }
   }
 
   true
@@ -100,19 +98,13 @@ pub fn State.remove_transect(edit self, name: Str) {
 }
 
 // Adds a shoreline or replaces it. Returns whether it's new.
-pub fn State.put_shoreline(
-  edit self,
-  name: Str,
-  take shoreline: Shoreline,
-  take trace: Trace,
-) -> Bool {
+pub fn State.put_shoreline(edit self, name: Str, take shoreline: Shoreline) -> Bool {
   is_new = not @shorelines.has(name)
   if is_new and @shorelines.size() >= max_shorelines {
     fail error.conflict("there's no room for more shorelines", code: "too_many_shorelines")
   }
 
   @shorelines.put(name, shoreline)
-  @traces.put(name, trace)
   @update_crossings(name)
   is_new
 }
@@ -135,25 +127,19 @@ pub fn State.correct_shoreline(
 pub fn State.remove_shoreline(edit self, name: Str) {
   if not @shorelines.has(name) { fail error.not_found() }
   @shorelines.remove(name)
-  @traces.remove(name)
   @update_crossings(name)
 }
 
-fn Shoreline.crossing(self, trace: Trace, line: Line) -> Crossing? {
-  Crossing { date: @date, uncertainty_cm: @uncertainty_cm, at: try trace.first_crossing(line) }
-}
-
-fn crossing_of(line: Line, shoreline: Shoreline?, trace: Trace?) -> Crossing? {
-  (try shoreline).crossing(try trace, line)
+fn Shoreline.crossing(self, line: Line) -> Crossing? {
+  Crossing { date: @date, uncertainty_cm: @uncertainty_cm, at: try @trace.first_crossing(line) }
 }
 
 // Brings one shoreline's crossings up to date, once it has been added, corrected or removed.
 fn State.update_crossings(edit self, name: Str) {
   shoreline = @shorelines.get(name)
-  trace = @traces.get(name)
   @last_revision += 1
   for (transect_name, transect) in @transects.all().to_list() {
-    found = crossing_of(transect.line, shoreline, trace)
+    found = shoreline?.crossing(transect.line)
     if found == @crossings.get((transect_name, name)) { continue }
     match found {
       some(crossing) => @crossings.put((transect_name, name), crossing)
@@ -175,22 +161,11 @@ pub State is saved_state.Stored {
   keeps_files = true
 
   fn rules(before: State, after: State, edit tx: Tx) {
-    State { baselines, transects, shorelines, traces, crossings, last_revision } = after
+    State { baselines, transects, shorelines: _, crossings, last_revision } = after
 
     is_fixed = baselines.all_changes(before.baselines, (_, _, _) => before.transects.size() == 0)
     kept_fixed = tx.keeps_rule("the baseline doesn't move under a transect", is_fixed)
     proved require kept_fixed
-
-    is_whole = shorelines.all_changes(
-      before.shorelines,
-      (name, _, _) => shorelines.has(name) == traces.has(name),
-    )
-      and traces.all_changes(
-        before.traces,
-        (name, _, _) => shorelines.has(name) == traces.has(name),
-      )
-    kept_whole = tx.keeps_rule("a shoreline and its trace come and go together", is_whole)
-    proved require kept_whole
 
     is_revised = crossings.all_changes(before.crossings, ((name, _), _, _) => {
       transect = transects.get(name) else return true

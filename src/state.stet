@@ -84,17 +84,49 @@ pub fn State.add_transect(edit self, name: Str, line: Line) -> Bool {
 
   @last_revision += 1
   @transects.insert(name, Transect { line, revision: @last_revision })
-  for row in @shorelines.all() {
-    if row.value().crossing(line) is some(crossing) { @crossings.put((name, row.key()), crossing) }
+  @add_crossings(name, line)
+  true
+}
+
+// Records where each shoreline crosses a new transect.
+fn State.add_crossings(edit self, name: Str, line: Line) {
+  claim identical(self, State { ..old self, crossings: @crossings })
+  claim every transect: Text {
+    every shoreline: Text {
+      @crossings.row((transect, shoreline))
+        == if transect == name {
+          crossing_of(line, @shorelines.row(shoreline))
+            else (old @crossings).row((transect, shoreline))
+        } else {
+          (old @crossings).row((transect, shoreline))
+        }
+    }
   }
 
-  true
+  shorelines = @shorelines.all().keys()
+  for done, shoreline_name in shorelines {
+    invariant every transect: Text {
+      every shoreline: Text {
+        @crossings.row((transect, shoreline))
+          == if transect == name and shorelines[..done].has(shoreline) {
+            crossing_of(line, @shorelines.row(shoreline))
+              else (old @crossings).row((transect, shoreline))
+          } else {
+            (old @crossings).row((transect, shoreline))
+          }
+      }
+    }
+
+    found = @shorelines.read(shoreline_name, it => it.crossing(line))
+      else panic("the shoreline was just listed")
+    if found is some(crossing) { @crossings.put((name, shoreline_name), crossing) }
+  }
 }
 
 pub fn State.remove_transect(edit self, name: Str) {
   if not @transects.has(name) { fail error.not_found() }
   @transects.remove(name)
-  for key in @crossings.all().under(name).keys() { @crossings.remove(key) }
+  _ = @crossings.remove_range(:under(name))
 }
 
 // Adds a shoreline or replaces it. Returns whether it's new.
@@ -134,19 +166,82 @@ fn Shoreline.crossing(self, line: Line) -> Crossing? {
   Crossing { date: @date, uncertainty_cm: @uncertainty_cm, at: try @trace.first_crossing(line) }
 }
 
+fn crossing_of(line: Line, shoreline: Shoreline?) -> Crossing? { shoreline?.crossing(line) }
+
+// Whether the pair has a recorded crossing just when they cross, and it's the right one.
+spec fn State.is_recorded_right(self, transect: Text, shoreline: Text) -> Bool {
+  @crossings.row((transect, shoreline)) == match @transects.row(transect) {
+    some(it) => crossing_of(it.line, @shorelines.row(shoreline))
+    none => none
+  }
+}
+
+spec fn State.is_valid(self) -> Bool {
+  every transect: Text {
+    every shoreline: Text { @is_recorded_right(transect, shoreline) }
+  }
+}
+
+pub proof fn new_state_is_valid() { claim State {}.is_valid() }
+
+// Whether the pair's crossing is up to date, and the transect was revised just if that changed it.
+spec fn State.is_updated(self, before: State, transect: Text, shoreline: Text) -> Bool {
+  was = before.transects.row(transect) else return false
+  is_same = @crossings.row((transect, shoreline)) == before.crossings.row((transect, shoreline))
+  @transects.row(transect) is some(now)
+    and now.line == was.line
+    and now.revision == (if is_same { was.revision } else { @last_revision })
+    and @crossings.row((transect, shoreline)) == crossing_of(was.line, @shorelines.row(shoreline))
+}
+
+spec fn State.is_untouched(self, before: State, transect: Text, shoreline: Text) -> Bool {
+  @transects.row(transect) == before.transects.row(transect)
+    and @crossings.row((transect, shoreline)) == before.crossings.row((transect, shoreline))
+}
+
 // Brings one shoreline's crossings up to date, once it has been added, corrected or removed.
 fn State.update_crossings(edit self, name: Str) {
+  claim identical(@shorelines, old @shorelines) and identical(@baselines, old @baselines)
+  claim @last_revision == old @last_revision + 1
+  claim every transect: Text {
+    if (old @transects).row(transect) is none {
+      @is_untouched(old self, transect, name)
+    } else {
+      @is_updated(old self, transect, name)
+    }
+  }
+
+  claim every transect: Text {
+    every other: Text {
+      other == name or @crossings.row((transect, other)) == (old @crossings).row((transect, other))
+    }
+  }
+
   shoreline = @shorelines.get(name)
   @last_revision += 1
-  for (transect_name, transect) in @transects.all().to_list() {
-    found = shoreline?.crossing(transect.line)
+  transects = @transects.all().keys()
+  for done, transect_name in transects {
+    invariant every i in 0..done { @is_updated(old self, transects[i], name) }
+    invariant every transect: Text {
+      transects[..done].has(transect) or @is_untouched(old self, transect, name)
+    }
+
+    invariant every transect: Text {
+      every other: Text {
+        other == name
+          or @crossings.row((transect, other)) == (old @crossings).row((transect, other))
+      }
+    }
+
+    line = (@transects.get(transect_name) else panic("the transect was just listed")).line
+    found = crossing_of(line, shoreline)
     if found == @crossings.get((transect_name, name)) { continue }
     match found {
       some(crossing) => @crossings.put((transect_name, name), crossing)
       none => @crossings.remove((transect_name, name))
     }
 
-    @transects.put(transect_name, Transect { line: transect.line, revision: @last_revision })
+    @transects.put(transect_name, Transect { line, revision: @last_revision })
   }
 }
 
@@ -180,5 +275,19 @@ pub State is saved_state.Stored {
 
     kept_revised = tx.keeps_rule("changed crossings get a new revision", is_revised and is_unused)
     proved require kept_revised
+
+    if not tx.skips_proof {
+      // The recorded crossings are exactly those of today's shorelines and transects.
+      proved require if before.is_valid() { after.is_valid() }
+
+      // A transect whose crossings are as they were keeps its revision, and so its rates.
+      proved require every name: Text {
+        if before.transects.row(name) is some(was) and transects.row(name) is some(now) {
+          now == was or any shoreline: Text {
+            crossings.row((name, shoreline)) != before.crossings.row((name, shoreline))
+          }
+        }
+      }
+    }
   }
 }

@@ -329,3 +329,135 @@ test "the sheet has every transect's crossings and rates, and blanks where there
     ]
   })
 }
+
+// A plain model, which shares no code with the server. Its shores are on a small grid, so they
+// often touch a transect at a corner, run along it, or share a date.
+type Slot = Int where 0 <= it <= 2
+type Across = Int where 0 <= it <= 4
+type Offshore = Int where 0 <= it <= 9
+type Corners = List<(Across, Offshore)> where 2 <= it.size <= 4
+type Doubt = Int where 1 <= it <= 3
+
+data ModelShore { period: Slot, doubt: Doubt, path: Corners }
+
+type Action =
+  | upload(Slot, ModelShore)
+  | redate(Slot, Slot)
+  | remove(Slot)
+  | cast(Slot, Across)
+  | uncast(Slot)
+  | crash
+
+type Actions = List<Action> where it.size <= 10
+
+// The model's transects run straight out from the baseline, this many centimetres.
+const model_reach = 8.0
+
+fn ModelShore.distance(self, x: Int) -> F64? {
+  var heights = List<F64>()
+  for i in 1..@path.size {
+    ((x1, y1), (x2, y2)) = (@path[i - 1], @path[i])
+    if x1 == x and x2 == x {
+      heights.push(F64(min(y1, y2)))
+    } else if min(x1, x2) <= x <= max(x1, x2) {
+      heights.push(F64(y1) + F64((y2 - y1) * (x - x1)) / F64(x2 - x1))
+    }
+  }
+
+  heights.filter(y => y <= model_reach).min_by(y => y)
+}
+
+// Periods are four years apart, which is a whole number of average years.
+fn date_of(period: Slot) -> Text { "{2000 + 4 * period}-01-01" }
+
+data Seen { years: F64, distance: F64, doubt: Int }
+
+// `seen` is in order of name. Returns the end-point rate and the weighted one.
+fn model_rates(seen: [Seen]) -> (F64, F64)? {
+  var first = try seen.first(), last = first, rise = 0.0, run = 0.0
+  for a in seen {
+    if a.years < first.years or (a.years == first.years and a.doubt < first.doubt) { first = a }
+    if a.years > last.years or (a.years == last.years and a.doubt < last.doubt) { last = a }
+    for b in seen {
+      weight = (b.years - a.years) / F64(a.doubt * b.doubt).powi(2)
+      rise += weight * (b.distance - a.distance)
+      run += weight * (b.years - a.years)
+    }
+  }
+
+  if first.years == last.years { return none }
+  ((last.distance - first.distance) / (last.years - first.years), rise / run)
+}
+
+fn rounds_to(value: F64, reported: Str) -> Bool {
+  reported.to_float() is some(number) and (number - value).abs() <= 0.005_000_1
+}
+
+fn expect_agreement(transect: Slot, x: Int, shores: [ModelShore?]) {
+  seen = shores.filter_map(it => {
+    found = try it
+    Seen { years: F64(4 * found.period), distance: try found.distance(x), doubt: found.doubt }
+  })
+
+  reply = rates_of("t{transect}")
+  expect reply.int_at("crossing_count") == seen.size
+  match model_rates(seen) {
+    some((end_point, weighted)) => {
+      expect rounds_to(end_point, reply.json_at("rates.end_point_cm_per_year"))
+      expect rounds_to(weighted, reply.json_at("rates.weighted_cm_per_year"))
+    }
+    none => expect reply.json_at("rates") == "null"
+  }
+}
+
+fn upload_model(slot: Int, it: ModelShore) {
+  file = "x,y\n" + it.path.map(((x, y)) => "{x},{y}\n").join("")
+  expect upload("s{slot}", date_of(it.period), file, it.doubt).status() is 200 | 201
+}
+
+test "the server agrees with a plain model" (initial: [ModelShore; 3], actions: Actions) {
+  with_server(() => {
+    var shores: List<ModelShore?> = initial.map(it => some(it))
+    var transects: List<Int?> = [1, 2, none]
+    _ = put_baseline()
+    _ = put_line("t0", 1, 0, 1, 8)
+    for slot, it in initial { upload_model(slot, it) }
+    _ = put_line("t1", 2, 0, 2, 8)
+
+    for action in actions {
+      match action {
+        :upload(slot, it) => {
+          upload_model(slot, it)
+          shores[slot] = it
+        }
+        :redate(slot, period) => {
+          _ = correct("s{slot}", json.object().put("date", date_of(period)).finish())
+          if edit shores[slot] is some(it) { it.period = period }
+        }
+        :remove(slot) => {
+          _ = anonymous().delete("/shorelines/s{slot}")
+          shores[slot] = none
+        }
+        :cast(slot, x) => {
+          _ = put_line("t{slot}", x, 0, x, 8)
+          transects[slot] = transects[slot] else x
+        }
+        :uncast(slot) => {
+          _ = anonymous().delete("/transects/t{slot}")
+          transects[slot] = none
+        }
+        :crash => {
+          kill()
+          start([])
+        }
+      }
+
+      for slot, transect in transects {
+        match transect {
+          some(x) => expect_agreement(slot, x, shores)
+          none => expect rates_of("t{slot}").status() == 404
+        }
+      }
+    }
+  })
+}

@@ -15,3 +15,16 @@
 5. Nobody is served a rate from before a change to that transect's crossings.
 6. The baseline doesn't move while a transect is cast from it.
 7. A shoreline is saved whole, with its file and its crossings, or not at all.
+
+## Other rules
+- Touching counts as crossing. Where a shoreline runs along a transect, the crossing is where the overlap begins.
+- A trace is one unbroken line, and blank lines in its file don't break it. Upload separate stretches as separate shorelines, which may share a date. Other columns in the file are ignored.
+- A transect starts within 1 cm of the baseline in x and in y, since a slanting baseline passes through few whole points. It needn't be at a right angle.
+- A transect can't be moved. Sending the same one again changes nothing, and a different one under its name gets 409 until the first is removed.
+- A correction that leaves a crossing's place, date and uncertainty as they were leaves that transect's kept rates too.
+- Any valid date is accepted, even one in the future.
+- Positions, distances and rates are shown to two decimal places. Rates are worked out before that rounding.
+- In the sheet, a missing rate is blank, and a transect that nothing crosses has one row. A name that a spreadsheet would run or alter gets a ' before it.
+- Sizes: a name has up to 100 bytes, a coordinate is within 100,000 km of 0, a transect spans up to 100 km in x and in y, and an uncertainty is from 1 cm to 100 km. The baseline has up to 10,000 points, and a trace up to 100,000 points and 100 columns in 8 MiB.
+- Quotas: 10,000 transects, 1,000 shorelines and 1 GiB of trace files.
+- A change that needs over 5 s of CPU time gets 422 and saves nothing. It takes a scribble that crosses thousands of transects thousands of times each.

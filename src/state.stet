@@ -163,6 +163,11 @@ pub fn State.remove_shoreline(edit self, name: Str) {
 }
 
 fn Shoreline.crossing(self, line: Line) -> Crossing? {
+  claim trace.is_first_crossing(line, result?.at, @trace.points, @trace.points.size - 1)
+  claim if result is some(found) {
+    found.date == @date and found.uncertainty_cm == @uncertainty_cm
+  }
+
   Crossing { date: @date, uncertainty_cm: @uncertainty_cm, at: try @trace.first_crossing(line) }
 }
 

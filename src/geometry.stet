@@ -104,14 +104,7 @@ pub fn Line.meet(self, a: Point, b: Point) -> Fraction? {
   }
 
   if side_a == side_b { return @overlap(a, b) }
-  if side_a < side_b { return @cross(a, b) }
-  prove every at: Fraction {
-    is_on_segment(self, at, a, b) == is_on_segment(self, at, b, a)
-  } by {
-    either_way_round(self, at, a, b)
-  }
-
-  @cross(b, a)
+  if side_a < side_b { @cross(a, b) } else { @cross(b, a) }
 }
 
 // `meet`, for a segment that passes from the line's right to its left.
@@ -122,13 +115,6 @@ fn Line.cross(self, right: Point, left: Point) -> Fraction? {
   whole = @side_of(left) - @side_of(right)
   part =
     i128(right.x - @start.x) * (left.y - right.y) - i128(right.y - @start.y) * (left.x - right.x)
-  prove every at: Fraction {
-    if is_on_segment(self, at, right, left) {
-      at.part * whole == part * at.whole and 0 <= part <= whole
-    }
-  } by {
-    only_crossing(self, at, right, left)
-  }
 
   if part < 0 or part > whole { return none }
   found = Fraction { part: Int(part), whole }
@@ -180,9 +166,7 @@ pub fn Bounds.around(points: [Point]) -> Bounds {
   claim every point in points { result.has(point) }
 
   var low = points[0], high = points[0]
-  for done, point in points {
-    invariant every i in 0..done { Bounds { low, high }.has(points[i]) }
-
+  for point in points {
     low = Point { x: min(low.x, point.x), y: min(low.y, point.y) }
     high = Point { x: max(high.x, point.x), y: max(high.y, point.y) }
   }

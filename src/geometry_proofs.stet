@@ -1,10 +1,6 @@
 // The algebra behind geometry's claims.
 part of geometry
 
-proof fn either_way_round(line: Line, at: Fraction, a: Point, b: Point) {
-  claim is_on_segment(line, at, a, b) == is_on_segment(line, at, b, a)
-}
-
 spec fn is_between(n: Int, one: Int, other: Int) -> Bool { one <= n <= other or other <= n <= one }
 
 // If n / whole is the same share of `of` as part is of size, and part is within size, then n is
@@ -44,32 +40,11 @@ proof fn measure_is_between(line: Line, at: Fraction, a: Point, b: Point, u: Int
 proof fn ends_straddle(line: Line, at: Fraction, a: Point, b: Point) {
   claim if is_on_segment(line, at, a, b) { is_between(0, line.side_of(a), line.side_of(b)) }
 
-  if is_on_segment(line, at, a, b) {
-    measure_is_between(line, at, a, b, -line.dy(), line.dx())
-    prove is_between(0, line.side_of(a) * at.whole, line.side_of(b) * at.whole)
-  }
+  if is_on_segment(line, at, a, b) { measure_is_between(line, at, a, b, -line.dy(), line.dx()) }
 }
 
 spec fn crossing_part(line: Line, a: Point, b: Point) -> Int {
   (a.x - line.start.x) * (b.y - a.y) - (a.y - line.start.y) * (b.x - a.x)
-}
-
-// A segment that isn't parallel to a line can meet it at only one fraction.
-proof fn only_crossing(line: Line, at: Fraction, a: Point, b: Point) {
-  require line.side_of(a) < line.side_of(b)
-  claim if is_on_segment(line, at, a, b) {
-    at.part * (line.side_of(b) - line.side_of(a)) == crossing_part(line, a, b) * at.whole
-      and 0 <= crossing_part(line, a, b) <= line.side_of(b) - line.side_of(a)
-  }
-
-  if is_on_segment(line, at, a, b) {
-    same_share(crossing_part(line, a, b), line.side_of(b) - line.side_of(a), at.part, at.whole, 1)
-  }
-}
-
-proof fn share_is_between(size: Int, part: Int, whole: Int) {
-  require 0 <= part <= whole
-  claim is_between(size * part, 0, size * whole)
 }
 
 // A point that's `part / at.whole` of the way from a to b is on their segment.
@@ -78,9 +53,6 @@ proof fn share_is_on_segment(line: Line, at: Fraction, a: Point, b: Point, part:
   require line.dx() * at.part - (a.x - line.start.x) * at.whole == (b.x - a.x) * part
   require line.dy() * at.part - (a.y - line.start.y) * at.whole == (b.y - a.y) * part
   claim is_on_segment(line, at, a, b)
-
-  share_is_between(b.x - a.x, part, at.whole)
-  share_is_between(b.y - a.y, part, at.whole)
 }
 
 proof fn crossing_is_on_segment(line: Line, at: Fraction, a: Point, b: Point) {
@@ -115,8 +87,6 @@ proof fn within_range(part: Int, whole: Int, size: Int, one: Int, other: Int) {
     is_between(size * part, one * whole, other * whole)
   claim max(one, other) >= 0 and min(one, other) <= size
   claim max(min(one, other), 0) * whole <= part * size
-
-  share_is_between(size, part, whole)
 }
 
 // A point that's in line is where its progress says.
@@ -124,8 +94,6 @@ proof fn in_line_at_progress(line: Line, point: Point) {
   require line.side_of(point) == 0
   claim (point.x - line.start.x) * line.progress_of(line.end) == line.dx() * line.progress_of(point)
   claim (point.y - line.start.y) * line.progress_of(line.end) == line.dy() * line.progress_of(point)
-
-  prove line.dx() * line.side_of(point) == 0 and line.dy() * line.side_of(point) == 0
 }
 
 proof fn scaled_is_between(size: Int, n: Int, limit: Int) {
@@ -139,13 +107,10 @@ proof fn overlap_is_on_segment(line: Line, at: Fraction, a: Point, b: Point) {
   claim is_on_segment(line, at, a, b)
 
   in_line_at_progress(line, a)
-  in_line_at_progress(line, b)
   x = line.dx() * at.part - (a.x - line.start.x) * at.whole
   y = line.dy() * at.part - (a.y - line.start.y) * at.whole
   gone = at.part - line.progress_of(a)
   prove x == line.dx() * gone and y == line.dy() * gone
-  prove (b.x - a.x) * line.dy() == (b.y - a.y) * line.dx()
-  prove (b.x - a.x) * y == (b.y - a.y) * x
   span = line.progress_of(b) - line.progress_of(a)
   prove (b.x - a.x) * at.whole == line.dx() * span and (b.y - a.y) * at.whole == line.dy() * span
   scaled_is_between(line.dx(), gone, span)
@@ -162,19 +127,11 @@ proof fn offset_is_on_segment(line: Line, at: Fraction, a: Point, b: Point, x: I
   claim is_on_segment(line, at, a, b)
 }
 
-proof fn product_is_between(size: Int, n: Int, low: Int, high: Int) {
-  require low <= n <= high
-  claim min(size * low, size * high) <= size * n <= max(size * low, size * high)
-}
-
 proof fn is_in_range(bounds: Bounds, origin: Point, u: Reach, v: Reach, point: Point) {
   require bounds.has(point)
 
   spec range = bounds.range_of(origin, u, v)
   claim range.0 <= u * (point.x - origin.x) + v * (point.y - origin.y) <= range.1
-
-  product_is_between(u, point.x - origin.x, bounds.low.x - origin.x, bounds.high.x - origin.x)
-  product_is_between(v, point.y - origin.y, bounds.low.y - origin.y, bounds.high.y - origin.y)
 }
 
 proof fn is_in_ranges(line: Line, bounds: Bounds, point: Point) {

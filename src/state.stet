@@ -231,13 +231,6 @@ fn State.update_crossings(edit self, name: Str) {
       transects[..done].has(transect) or @is_untouched(old self, transect, name)
     }
 
-    invariant every transect: Text {
-      every other: Text {
-        other == name
-          or @crossings.row((transect, other)) == (old @crossings).row((transect, other))
-      }
-    }
-
     line = (@transects.get(transect_name) else panic("the transect was just listed")).line
     found = crossing_of(line, shoreline)
     if found == @crossings.get((transect_name, name)) { continue }

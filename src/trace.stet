@@ -26,11 +26,6 @@ pub fn Trace.new(take points: List<Point>) -> Trace {
   segments = points.size - 1
   var runs = List<Bounds>()
   for run in 0..segments.ceil_div(run_size) {
-    invariant runs.size == run
-    invariant every i in 0..min(run * run_size, segments) {
-      runs[i / run_size].has(points[i]) and runs[i / run_size].has(points[i + 1])
-    }
-
     runs.push(Bounds.around(points[run * run_size..=min((run + 1) * run_size, segments)]))
   }
 

@@ -312,7 +312,11 @@ fn exported() -> List<Text> {
 
 test "the sheet has every transect's crossings and rates, and blanks where there's no rate" {
   with_server(() => {
-    expect exported().size == 1
+    empty = anonymous().get("/rates.csv")
+    expect empty.header("content-type") == "text/csv; charset=utf-8"
+    expect empty.header("content-disposition").contains("rates.csv")
+    expect empty.body.starts_with("\u{feff}transect,") and exported().size == 1
+
     survey_coast()
     _ = put_line("short", 500, 0, 500, 550)
     _ = put_line("=dry", 500, 0, 500, 50)

@@ -2,9 +2,7 @@
 import csv
 import error
 import json { Json }
-import tasks
 import time { Date }
-import server/exports
 import server/http { Anyone, Request }
 import server/sheets
 import server/verbs { Verbs }
@@ -17,9 +15,9 @@ pub fn add_routes(edit router: http.Router<()>) {
   router.read("GET /transects/:name/crossings", show_crossings)
   router.read("GET /transects/:name/rates", show_rates)
 
-  // The largest sheet has ten million rows.
+  // A download holds its snapshot of the data in memory, so a slow one can't go on forever.
   router.with(
-    http.Options { ..exports.long, cpu: 60s },
+    http.Options { time_limit: 20m },
     group => group.stream("GET /rates.csv", export_sheet),
   )
 }
@@ -61,6 +59,9 @@ fn show_rates(_: Anyone, name: Name) -> KeptRates {
   error.found(kept_rates.get(database.state(), name))
 }
 
+// Without this, Excel shows letters outside ASCII wrongly.
+const byte_order_mark = "\u{feff}"
+
 const transect_columns: List<Text> = ["transect", "crossing_count"]
 
 const rate_columns: List<Text> = [
@@ -99,34 +100,26 @@ fn add_row(edit sheet: csv.Writer, start: [Text], rest: [Text]) {
 }
 
 // A row for each crossing, which repeats its transect's rates. A transect that nothing crosses
-// still gets a row.
+// still gets a row. The sheet shows the data at one moment, and is sent a transect at a time, since
+// it can have ten million rows.
 fn export_sheet(_: Anyone, edit out: http.Stream) {
-  snapshot = database.state()
-  var leading = Map<Text, List<Text>>()
-  for name in snapshot.transects.all().keys() {
-    if not tasks.yield_now() { fail error.stopped("the export was canceled") }
-    kept = kept_rates.get(snapshot, name) else panic("the transect was just listed")
-    leading[name] = transect_cells(name, kept)
-  }
-
+  state = database.state()
   var sheet =
     csv.Writer.for_people(',', [:words, :general, :general, :general, :general, :general, :words])
   sheet.write_row(transect_columns + rate_columns + crossing_columns)
-  sheets.send(
-    database.upload_folder().path,
-    "",
-    exports.File { name: "rates.csv" },
-    take sheet,
-    snapshot,
-    (state, rows) => rows.of(state.transects.all(), (name, transect, cells) => {
-      start = leading.get(name) else panic("every transect was listed")
+
+  out.send_with(http.bytes(200, sheets.content_type, []).as_attachment("rates.csv"), body => {
+    body.add("{byte_order_mark}{sheet.take_text()}")
+    for (name, transect) in state.transects.all().to_list() {
+      kept = kept_rates.get(state, name) else panic("the transect was just listed")
+      start = transect_cells(name, kept)
       crossings = state.crossings_of(name)
-      if crossings.is_empty() { add_row(edit cells, start, blanks(crossing_columns)) }
+      if crossings.is_empty() { add_row(edit sheet, start, blanks(crossing_columns)) }
       for (shoreline, crossing) in crossings {
-        add_row(edit cells, start, crossing_view(transect.line, shoreline, crossing).cells())
+        add_row(edit sheet, start, crossing_view(transect.line, shoreline, crossing).cells())
       }
-    }),
-    () => true,
-    edit out,
-  )
+
+      body.add(sheet.take_text())
+    }
+  })
 }

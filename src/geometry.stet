@@ -45,8 +45,13 @@ fn Line.progress_of(self, point: Point) -> Int {
   @dx() * (point.x - @start.x) + @dy() * (point.y - @start.y)
 }
 
-// An exact place on a line: `part / whole` of the way from its start to its end.
+// An exact place on a line: `part / whole` of the way from its start to its end. It isn't in lowest
+// terms, so `==` can tell two ways of reaching one place apart. Compare places with `is_at`.
 pub data Fraction { part: Int, whole: Int } where 0 <= part <= whole and whole > 0
+
+pub fn Fraction.is_at(self, other: Fraction) -> Bool {
+  i128(@part) * other.whole == i128(other.part) * @whole
+}
 
 pub fn Fraction.to_float(self) -> F64 { F64(@part) / F64(@whole) }
 
@@ -58,6 +63,10 @@ pub fn Line.position(self, at: Fraction) -> (F64, F64) {
 // Whether `found` is a place, and is at or before `other`.
 pub spec fn is_no_later(found: Fraction?, other: Fraction) -> Bool {
   found is some(at) and at.part * other.whole <= other.part * at.whole
+}
+
+pub spec fn is_same_place(a: Fraction, b: Fraction) -> Bool {
+  is_no_later(a, b) and is_no_later(b, a)
 }
 
 // Returns whichever place is nearer the line's start.

@@ -258,6 +258,32 @@ test "rates are kept until a shoreline that crosses their transect changes" {
   })
 }
 
+test "a correction that leaves a crossing where it was leaves the kept rates" {
+  with_server(() => {
+    _ = put_baseline()
+    _ = put_line("a", 500, 0, 500, 9000)
+    _ = upload("old", "2000-01-01", shore(4000, 0, 1000))
+    _ = upload("new", "2004-01-01", shore(5000))
+    kept = rates_of("a").body
+    wait(1m)
+
+    // A longer segment, a slanting one, a corner, and one that runs along the transect.
+    for file in [
+      shore(4000, 0, 2000),
+      "x,y\n700,4600\n400,3700\n",
+      "x,y\n0,0\n500,4000\n0,9000\n",
+      "x,y\n500,4000\n500,4500\n",
+    ] {
+      expect upload("old", "2000-01-01", file).status() == 200
+      expect rates_of("a").body == kept
+    }
+
+    // A move is a change, even if it's too small to show.
+    _ = upload("old", "2000-01-01", "x,y\n499,4000\n10000,4001\n")
+    expect crossings("a") == ["old 4000.00", "new 5000.00"] and rates_of("a").body != kept
+  })
+}
+
 test "a transect that takes a removed one's name doesn't get its rates" {
   with_server(() => {
     survey_coast()

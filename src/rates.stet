@@ -13,6 +13,23 @@ pub type Uncertainty = Int where 1 <= it <= 10_000_000
 // Where one shoreline crosses one transect.
 pub data Crossing { date: Date, uncertainty_cm: Uncertainty, at: Fraction }
 
+// Whether neither is a crossing, or they agree in place, date and uncertainty.
+pub spec fn are_alike(one: Crossing?, other: Crossing?) -> Bool {
+  a = one else return other is none
+  other is some(b)
+    and a.date == b.date
+    and a.uncertainty_cm == b.uncertainty_cm
+    and geometry.is_same_place(a.at, b.at)
+}
+
+// Whether it's a change to go from the one crossing to the other.
+pub fn differ(one: Crossing?, other: Crossing?) -> Bool {
+  claim result == not are_alike(one, other)
+
+  (some(a), some(b)) = (one, other) else return one != other
+  a.date != b.date or a.uncertainty_cm != b.uncertainty_cm or not a.at.is_at(b.at)
+}
+
 // A distance or a rate, as it's reported.
 pub type Hundredths = Decimal(2)
 

@@ -6,7 +6,7 @@ import server/attachments
 import server/saved_state { Tx }
 import server/store
 import ./geometry { Line, Point }
-import ./rates { Crossing, Uncertainty }
+import ./rates { Crossing, Uncertainty, are_alike }
 import ./trace { Trace }
 
 const max_baseline_points = 10_000
@@ -162,11 +162,14 @@ pub fn State.remove_shoreline(edit self, name: Str) {
   @update_crossings(name)
 }
 
+// Whether `found` is where the line first meets the shoreline, or none if they don't meet.
+spec fn Shoreline.is_crossed_at(self, line: Line, found: Crossing?) -> Bool {
+  trace.is_first_crossing(line, found?.at, @trace.points, @trace.points.size - 1)
+    and if found is some(it) { it.date == @date and it.uncertainty_cm == @uncertainty_cm }
+}
+
 fn Shoreline.crossing(self, line: Line) -> Crossing? {
-  claim trace.is_first_crossing(line, result?.at, @trace.points, @trace.points.size - 1)
-  claim if result is some(found) {
-    found.date == @date and found.uncertainty_cm == @uncertainty_cm
-  }
+  claim @is_crossed_at(line, result)
 
   Crossing { date: @date, uncertainty_cm: @uncertainty_cm, at: try @trace.first_crossing(line) }
 }
@@ -175,9 +178,10 @@ fn crossing_of(line: Line, shoreline: Shoreline?) -> Crossing? { shoreline?.cros
 
 // Whether the pair has a recorded crossing just when they cross, and it's the right one.
 spec fn State.is_recorded_right(self, transect: Text, shoreline: Text) -> Bool {
-  @crossings.row((transect, shoreline)) == match @transects.row(transect) {
-    some(it) => crossing_of(it.line, @shorelines.row(shoreline))
-    none => none
+  recorded = @crossings.row((transect, shoreline))
+  match @transects.row(transect) {
+    some(it) => are_alike(recorded, crossing_of(it.line, @shorelines.row(shoreline)))
+    none => recorded is none
   }
 }
 
@@ -189,14 +193,36 @@ spec fn State.is_valid(self) -> Bool {
 
 pub proof fn new_state_is_valid() { claim State {}.is_valid() }
 
+// What `is_valid` means on the map. A saved crossing may have come from a trace that has since been
+// corrected, but it's still the first place where today's trace meets the transect.
+pub proof fn saved_crossing_is_exact(state: State, transect: Text, shoreline: Text) {
+  require state.is_valid()
+
+  spec saved = state.crossings.row((transect, shoreline))
+  claim match (state.transects.row(transect), state.shorelines.row(shoreline)) {
+    (some(cast), some(shore)) => shore.is_crossed_at(cast.line, saved)
+    else => saved is none
+  }
+
+  prove state.is_recorded_right(transect, shoreline)
+  if state.transects.row(transect) is some(cast)
+      and state.shorelines.row(shoreline) is some(shore) {
+    if saved is some(kept) and shore.crossing(cast.line) is some(found) {
+      trace.same_place_is_first(cast.line, found.at, kept.at, shore.trace.points)
+    }
+  }
+}
+
 // Whether the pair's crossing is up to date, and the transect was revised just if that changed it.
 spec fn State.is_updated(self, before: State, transect: Text, shoreline: Text) -> Bool {
   was = before.transects.row(transect) else return false
-  is_same = @crossings.row((transect, shoreline)) == before.crossings.row((transect, shoreline))
-  @transects.row(transect) is some(now)
-    and now.line == was.line
-    and now.revision == (if is_same { was.revision } else { @last_revision })
-    and @crossings.row((transect, shoreline)) == crossing_of(was.line, @shorelines.row(shoreline))
+  found = crossing_of(was.line, @shorelines.row(shoreline))
+  if are_alike(before.crossings.row((transect, shoreline)), found) {
+    @is_untouched(before, transect, shoreline)
+  } else {
+    @transects.row(transect) == Transect { line: was.line, revision: @last_revision }
+      and @crossings.row((transect, shoreline)) == found
+  }
 }
 
 spec fn State.is_untouched(self, before: State, transect: Text, shoreline: Text) -> Bool {
@@ -233,7 +259,7 @@ fn State.update_crossings(edit self, name: Str) {
 
     line = (@transects.get(transect_name) else panic("the transect was just listed")).line
     found = crossing_of(line, shoreline)
-    if found == @crossings.get((transect_name, name)) { continue }
+    if not rates.differ(@crossings.get((transect_name, name)), found) { continue }
     match found {
       some(crossing) => @crossings.put((transect_name, name), crossing)
       none => @crossings.remove((transect_name, name))
@@ -278,11 +304,12 @@ pub State is saved_state.Stored {
       // The recorded crossings are exactly those of today's shorelines and transects.
       proved require if before.is_valid() { after.is_valid() }
 
-      // A transect whose crossings are as they were keeps its revision, and so its rates.
+      // A transect whose crossings have the places, dates and uncertainties that they had keeps
+      // its revision, and so its rates.
       proved require every name: Text {
         if before.transects.row(name) is some(was) and transects.row(name) is some(now) {
           now == was or any shoreline: Text {
-            crossings.row((name, shoreline)) != before.crossings.row((name, shoreline))
+            not are_alike(before.crossings.row((name, shoreline)), crossings.row((name, shoreline)))
           }
         }
       }

@@ -33,7 +33,11 @@ pub fn Line.between(start: Point, end: Point) -> Line? {
 fn Line.dx(self) -> Reach { @end.x - @start.x }
 fn Line.dy(self) -> Reach { @end.y - @start.y }
 
-pub fn Line.length(self) -> F64 { F64(@progress_of(@end)).sqrt() }
+pub fn Line.length(self) -> F64 {
+  claim 0.0 <= result <= 15_000_000.0
+
+  F64(@progress_of(@end)).sqrt()
+}
 
 // Positive if the point is to the left of the line, negative if it's to the right, and else 0.
 fn Line.side_of(self, point: Point) -> Int {
@@ -53,7 +57,11 @@ pub fn Fraction.is_at(self, other: Fraction) -> Bool {
   i128(@part) * other.whole == i128(other.part) * @whole
 }
 
-pub fn Fraction.to_float(self) -> F64 { F64(@part) / F64(@whole) }
+pub fn Fraction.to_float(self) -> F64 {
+  claim 0.0 <= result <= 1.001
+
+  F64(@part) / F64(@whole)
+}
 
 // The x and y of a place on the line, to show to a reader.
 pub fn Line.position(self, at: Fraction) -> (F64, F64) {

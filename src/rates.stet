@@ -41,6 +41,41 @@ pub data Rates is Json {
   weighted_cm_per_year: Hundredths,
 }
 
+// Whether the end-point rate starts from `a` rather than `b`.
+pub spec fn is_better_start(a: Crossing, b: Crossing) -> Bool {
+  a.date < b.date or (a.date == b.date and a.uncertainty_cm < b.uncertainty_cm)
+}
+
+// Whether the end-point rate ends at `a` rather than `b`.
+pub spec fn is_better_end(a: Crossing, b: Crossing) -> Bool {
+  a.date > b.date or (a.date == b.date and a.uncertainty_cm < b.uncertainty_cm)
+}
+
+// Whether no crossing is better than this one, and it's the first of those that are as good.
+spec fn is_best(crossings: [Crossing], at: Int, is_better: fn(Crossing, Crossing) -> Bool) -> Bool {
+  0 <= at < crossings.size and every i, other in crossings {
+    if i < at { is_better(crossings[at], other) } else { not is_better(other, crossings[at]) }
+  }
+}
+
+// Whether `rate` is, to a thousandth, the centimetres from one crossing to the other for each year
+// between them. It shares nothing with the code that it checks.
+spec fn is_speed(rate: F64, line: Line, first: Crossing, last: Crossing) -> Bool {
+  (width, height) = (line.end.x - line.start.x, line.end.y - line.start.y)
+  length = F64(width * width + height * height).sqrt()
+  share = F64(last.at.part) / F64(last.at.whole) - F64(first.at.part) / F64(first.at.whole)
+  days = F64(time.days_between(first.date, last.date))
+  (rate - share * length * 365.25 / days).abs() <= 0.001
+}
+
+// Whether the dates and the end-point rate are those of these two crossings.
+pub spec fn Rates.runs_between(self, line: Line, first: Crossing, last: Crossing) -> Bool {
+  @earliest == first.date and @latest == last.date and first.date < last.date and any rate: F64 {
+    is_speed(rate, line, first, last)
+      and Hundredths.from_float(rate, :half_even) == @end_point_cm_per_year
+  }
+}
+
 // Returns none unless the crossings have at least two dates.
 pub fn rates_of(line: Line, crossings: [Crossing]) -> Rates? {
   claim if crossings.size < 2 { result is none }
@@ -53,11 +88,11 @@ pub fn rates_of(line: Line, crossings: [Crossing]) -> Rates? {
   }
 
   claim if result is some(rates) {
-    any first in crossings {
-      any last in crossings {
-        first.date == rates.earliest
-          and last.date == rates.latest
-          and rates.end_point_cm_per_year == end_point_rate(line, first, last)
+    any i, first in crossings {
+      any j, last in crossings {
+        is_best(crossings, i, is_better_start)
+          and is_best(crossings, j, is_better_end)
+          and rates.runs_between(line, first, last)
       }
     }
   }
@@ -68,13 +103,34 @@ pub fn rates_of(line: Line, crossings: [Crossing]) -> Rates? {
   Rates {
     earliest: first.date,
     latest: last.date,
-    end_point_cm_per_year: end_point_rate(line, first, last),
+    end_point_cm_per_year: rounded(end_point_rate(line, first, last)),
     weighted_cm_per_year: weighted_rate(line, crossings, first.date),
   }
 }
 
-fn end_point_rate(line: Line, first: Crossing, last: Crossing) -> Hundredths {
-  rounded((last.distance(line) - first.distance(line)) / last.years_since(first.date))
+fn end_point_rate(line: Line, first: Crossing, last: Crossing) -> F64 {
+  require first.date < last.date
+  claim is_speed(result, line, first, last)
+
+  // A retreat is never reported as an advance, nor the other way round.
+  claim if last.distance(line) <= first.distance(line) { result <= 0.0 }
+  claim if last.distance(line) >= first.distance(line) { result >= 0.0 }
+
+  spec days = time.days_between(first.date, last.date)
+  prove days >= 1
+  prove 1.0 <= F64(days) <= 7_000_000.0
+  spec (width, height) = (line.end.x - line.start.x, line.end.y - line.start.y)
+  prove identical(line.length(), F64(width * width + height * height).sqrt())
+  proof speed_is_close(first.at.to_float(), last.at.to_float(), line.length(), F64(days))
+  (last.distance(line) - first.distance(line)) / last.years_since(first.date)
+}
+
+proof fn speed_is_close(from: F64, to: F64, length: F64, days: F64) {
+  require 0.0 <= from <= 1.001, 0.0 <= to <= 1.001
+  require 0.0 <= length <= 15_000_000.0, 1.0 <= days <= 7_000_000.0
+
+  spec rate = (to * length - from * length) / (days / 365.25)
+  claim (rate - (to - from) * length * 365.25 / days).abs() <= 0.001
 }
 
 // The least-squares slope of distance against time, with weights of 1 / uncertainty².

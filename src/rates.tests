@@ -58,6 +58,33 @@ test "the fastest rate there can be is reported" {
   expect rates.weighted_cm_per_year == 5_165_415_036.57
 }
 
+test rounded {
+  0.004    => 0.00
+  0.006    => 0.01
+  -0.006   => -0.01
+  0.125    => 0.12
+  0.375    => 0.38
+  -12.3449 => -12.34
+}
+
+// A fraction's terms can have more digits than a float does.
+test "the end-point rate agrees with exact arithmetic" (first: Crossing, last: Crossing) {
+  days = time.days_between(first.date, last.date)
+  rates = rates_of(line, [first, last]) else {
+    expect days == 0
+    return
+  }
+
+  moved = Integer.from_int(last.at.part)
+    .mul_int(first.at.whole)
+    .sub(Integer.from_int(first.at.part).mul_int(last.at.whole))
+  run = Integer.from_int(days).mul_int(first.at.whole).mul_int(last.at.whole)
+
+  // In ten-thousandths of a centimetre a year, so rounding to hundredths moves it by up to 50.
+  exact = moved.mul_int(10_000 * 3_652_500).div_rounded(run, :half_even)?.to_int()
+  expect exact is some(it) and (rates.end_point_cm_per_year.units * 100 - it).abs() <= 50
+}
+
 type Distance = Int where 0 <= it <= 10_000
 data Sample { date: Date, distance: Distance, uncertainty: Uncertainty }
 type Samples = List<Sample> where it.size <= 8

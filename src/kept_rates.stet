@@ -1,7 +1,7 @@
 // Keeps each transect's rates until its crossings change.
 import json { Json }
 import server/cached
-import ./rates { Rates, rates_of }
+import ./rates { Rates }
 import ./state { State }
 
 pub data KeptRates { crossing_count: Int, rates: Rates?, computed_at: Moment }
@@ -16,11 +16,7 @@ pub fn get(state: State, name: Str) -> KeptRates? {
   transect = try state.transects.get(name)
   question = Question { transect: name, revision: transect.revision }
   cached.any_answer("rates", forever, question, () => {
-    crossings = state.crossings_of(name).map(((_, crossing)) => crossing)
-    KeptRates {
-      crossing_count: crossings.size,
-      rates: rates_of(transect.line, crossings),
-      computed_at: Clock.now(),
-    }
+    (crossing_count, rates) = state.work_out_rates(name)
+    KeptRates { crossing_count, rates, computed_at: Clock.now() }
   })
 }

@@ -52,7 +52,11 @@ pub spec fn is_better_end(a: Crossing, b: Crossing) -> Bool {
 }
 
 // Whether no crossing is better than this one, and it's the first of those that are as good.
-spec fn is_best(crossings: [Crossing], at: Int, is_better: fn(Crossing, Crossing) -> Bool) -> Bool {
+pub spec fn is_best(
+  crossings: [Crossing],
+  at: Int,
+  is_better: fn(Crossing, Crossing) -> Bool,
+) -> Bool {
   0 <= at < crossings.size and every i, other in crossings {
     if i < at { is_better(crossings[at], other) } else { not is_better(other, crossings[at]) }
   }
@@ -70,9 +74,20 @@ spec fn is_speed(rate: F64, line: Line, first: Crossing, last: Crossing) -> Bool
 
 // Whether the dates and the end-point rate are those of these two crossings.
 pub spec fn Rates.runs_between(self, line: Line, first: Crossing, last: Crossing) -> Bool {
+  opaque
   @earliest == first.date and @latest == last.date and first.date < last.date and any rate: F64 {
     is_speed(rate, line, first, last)
       and Hundredths.from_float(rate, :half_even) == @end_point_cm_per_year
+  }
+}
+
+pub spec fn Rates.has_end_points(self, line: Line, crossings: [Crossing]) -> Bool {
+  any i, first in crossings {
+    any j, last in crossings {
+      is_best(crossings, i, is_better_start)
+        and is_best(crossings, j, is_better_end)
+        and @runs_between(line, first, last)
+    }
   }
 }
 
@@ -87,15 +102,7 @@ pub fn rates_of(line: Line, crossings: [Crossing]) -> Rates? {
     every crossing in crossings { rates.earliest <= crossing.date <= rates.latest }
   }
 
-  claim if result is some(rates) {
-    any i, first in crossings {
-      any j, last in crossings {
-        is_best(crossings, i, is_better_start)
-          and is_best(crossings, j, is_better_end)
-          and rates.runs_between(line, first, last)
-      }
-    }
-  }
+  claim if result is some(rates) { rates.has_end_points(line, crossings) }
 
   first = try crossings.min_by(it => (it.date.day_number(), it.uncertainty_cm))
   last = try crossings.min_by(it => (-it.date.day_number(), it.uncertainty_cm))

@@ -1,4 +1,6 @@
 // The stored data, the changes that can be made to it, and the rules that every change has to pass.
+part state_rates
+
 import error
 import json { Json }
 import time { Date }
@@ -6,7 +8,7 @@ import server/attachments
 import server/saved_state { Tx }
 import server/store
 import ./geometry { Line, Point }
-import ./rates { Crossing, Uncertainty, are_alike }
+import ./rates { Crossing, Rates, Uncertainty, are_alike }
 import ./trace { Trace }
 
 const max_baseline_points = 10_000
@@ -271,9 +273,49 @@ fn State.update_crossings(edit self, name: Str) {
 
 // Returns each of a transect's crossings with its shoreline's name, by date and then by name.
 pub fn State.crossings_of(self, transect: Str) -> List<(Text, Crossing)> {
-  var found = @crossings.all().under(transect).map(row => (row.key().1, row.value()))
+  claim result.size == @crossings.count_in(:under(transect))
+  claim @lists_crossings(transect, result) and is_in_order(result)
+
+  rows = @crossings.all().under(transect).to_list()
+  var found = rows.map(((key, crossing)) => (key.1, crossing))
+  spec by_name = found
+  prove every (key, crossing) in rows { key.0 == transect and @crossings.row(key) == crossing }
+  prove every name: Text {
+    if @crossings.row((transect, name)) is some(crossing) { rows.has(((transect, name), crossing)) }
+  }
+
+  prove every j in 0..rows.size {
+    every i in 0..j { rows[i].0 < rows[j].0 }
+  }
+
+  prove by_name.size == @crossings.count_in(:under(transect))
+  prove @lists_crossings(transect, by_name)
+  prove every j in 0..by_name.size {
+    every i in 0..j { by_name[i].0 < by_name[j].0 }
+  }
+
   found.sort_by_int(((_, crossing)) => crossing.date.day_number())
+  proof permutation_has_same_items(found, by_name)
+  prove @lists_crossings(transect, found)
+  prove is_in_order(found)
   found
+}
+
+// Returns how many crossings a transect has, and their rates.
+pub fn State.work_out_rates(self, name: Str) -> (Int, Rates?) {
+  claim @has_rates(name, result.0, result.1)
+
+  // Both rates are given every one of the transect's crossings, once, and no other's.
+  claim if @transects.row(name) is some(transect) {
+    result.1 == rates.rates_of(transect.line, @crossings_of(name).map(((_, crossing)) => crossing))
+  }
+
+  line = (@transects.get(name) else panic("the caller has found the transect")).line
+  listed = @crossings_of(name)
+  crossings = listed.map(((_, crossing)) => crossing)
+  found = rates.rates_of(line, crossings)
+  proof listed_rates_are_saved_rates(self, name, line, listed, crossings, found)
+  (crossings.size, found)
 }
 
 pub State is saved_state.Stored {

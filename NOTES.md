@@ -3,7 +3,7 @@
 ## Open questions about the spec
 - **Which crossing counts if one shoreline meets a transect several times,** as around a spit? The one nearest the baseline is recorded, and the others aren't.
 - **What if crossings share a date?** If all of a transect's do, no time has passed, so it has no rate. If several are the earliest or the latest, the end-point rate takes the least uncertain, and of those the first by shoreline name. The regression uses them all.
-- **Must kept rates outlast a restart?** Crossings are saved, but rates are kept in memory. After a restart, or if that memory runs short, they're worked out again from the same crossings, and come out the same.
+- **Must kept rates outlast a restart?** Crossings are saved, but rates are kept in memory. After a restart they're worked out again from the same crossings, and come out the same.
 - **Is there one baseline, and which side is it on?** There's one for the whole service, taken to be on land, so a positive rate is an advance. With a baseline at sea, the signs mean the opposite.
 - **Who may change the data?** The spec names no accounts, so anyone who can reach the service may.
 
@@ -15,6 +15,7 @@
 5. Nobody is served a rate from before a change to that transect's crossings.
 6. The baseline doesn't move while a transect is cast from it.
 7. A shoreline is saved whole, with its file and its crossings, or not at all.
+8. Superseded rates don't pile up in memory, and never push out rates that are still current.
 
 ## Other rules
 - Touching counts as crossing. Where a shoreline runs along a transect, the crossing is where the overlap begins.

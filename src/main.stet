@@ -7,7 +7,9 @@ import server/config
 import server/http
 import server/saved_state
 import ./baseline
+import ./kept_rates
 import ./reports
+import ./shelf { Shelf }
 import ./shorelines
 import ./state { database }
 import ./transects
@@ -29,7 +31,7 @@ fn main() {
 
   // Check the settings first, since opening the data may upgrade it, and that can't be undone.
   http_config.validate(host)
-  with saved_state.Store = database.open() {
+  with saved_state.Store = database.open(), kept_rates.Kept = Shelf.new() {
     // Up to four cores serve requests. They share what's provided above.
     cores.each(config.core_count(port), _ => {
       http.serve(

@@ -7,8 +7,9 @@ import server/http { Anyone, Request }
 import server/sheets
 import server/verbs { Verbs }
 import ./geometry { Line }
-import ./kept_rates { KeptRates }
+import ./kept_rates
 import ./rates { Crossing, Hundredths, Uncertainty, rounded }
+import ./shelf { KeptRates }
 import ./state { database, Name }
 
 pub fn add_routes(edit router: http.Router<()>) {

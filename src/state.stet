@@ -12,7 +12,7 @@ import ./rates { Crossing, Rates, Uncertainty, are_alike }
 import ./trace { Trace }
 
 const max_baseline_points = 10_000
-const max_transects = 10_000
+pub const max_transects = 10_000
 const max_shorelines = 1_000
 
 // The CPU time for a change that looks for crossings. Other changes wait for it, but the largest
@@ -46,6 +46,8 @@ pub type State {
 }
 
 pub State is store.Tables
+
+pub fn State.new() -> State { State {} }
 
 pub const database = saved_state.Database<State>.new()
 
@@ -269,6 +271,13 @@ fn State.update_crossings(edit self, name: Str) {
 
     @transects.put(transect_name, Transect { line, revision: @last_revision })
   }
+}
+
+// Whether the transect has been revised or removed since it had this revision.
+pub fn State.has_superseded(self, name: Str, revision: Int) -> Bool {
+  claim if @transects.row(name) is some(transect) and transect.revision == revision { not result }
+
+  revision <= @last_revision and @transects.get(name)?.revision != revision
 }
 
 // Returns each of a transect's crossings with its shoreline's name, by date and then by name.

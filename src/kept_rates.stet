@@ -7,6 +7,29 @@ pub locked port Kept = Shelf { find, keep }
 // Returns none if there's no such transect. The revision and the crossings are read from one State,
 // so a change in between can't file one revision's rates under another.
 pub fn get(state: State, name: Str) -> KeptRates? {
+  spec transect = state.transects.row(name)
+  claim (result is none) == (transect is none)
+
+  // Only the rates of a transect's own saved crossings are kept, and only under its revision.
+  claim before Kept.keep(kept_name, kept_revision, fresh, _) {
+    kept_name == name
+      and transect?.revision == kept_revision
+      and state.has_rates(name, fresh.crossing_count, fresh.rates)
+  }
+
+  // What's served is what the shelf has under that name and revision.
+  claim before Kept.find(sought_name, sought_revision) {
+    sought_name == name and transect?.revision == sought_revision
+  }
+
+  claim if result is some(served) {
+    (any Kept.find(_, _) returned found { found == served })
+      or (any Kept.keep(_, _, _, _) returned found { found == served })
+  }
+
+  // Rates that are kept aren't worked out again.
+  claim before State.work_out_rates(_, _) { last Kept.find returned none }
+
   revision = (try state.transects.get(name)).revision
   if Kept.find(name, revision) is some(kept) { return kept }
 

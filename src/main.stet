@@ -14,6 +14,9 @@ import ./shorelines
 import ./state { database }
 import ./transects
 
+// Rates are only kept, and only found, by the function whose claims say how.
+claim never uses kept_rates.Kept except [kept_rates.get]
+
 fn add_routes(edit router: http.Router<()>) {
   baseline.add_routes(edit router)
   transects.add_routes(edit router)

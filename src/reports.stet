@@ -57,6 +57,10 @@ fn show_crossings(_: Anyone, request: Request, name: Name) -> CrossingList {
 }
 
 fn show_rates(_: Anyone, name: Name) -> KeptRates {
+  claim if succeeds {
+    any kept_rates.get(_, asked) returned kept { asked == name and kept == result }
+  }
+
   error.found(kept_rates.get(database.state(), name))
 }
 

@@ -191,7 +191,8 @@ spec fn State.is_recorded_right(self, transect: Text, shoreline: Text) -> Bool {
 
 spec fn State.is_valid(self) -> Bool {
   every transect: Text {
-    every shoreline: Text { @is_recorded_right(transect, shoreline) }
+    (if @transects.row(transect) is some(it) { it.revision <= @last_revision })
+      and every shoreline: Text { @is_recorded_right(transect, shoreline) }
   }
 }
 
@@ -354,6 +355,9 @@ pub State is saved_state.Stored {
     if not tx.skips_proof {
       // The recorded crossings are exactly those of today's shorelines and transects.
       proved require if before.is_valid() { after.is_valid() }
+
+      // A revision stands for one line and one set of crossings, for good.
+      proved require after.follows(before)
 
       // A transect whose crossings have the places, dates and uncertainties that they had keeps
       // its revision, and so its rates.

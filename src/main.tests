@@ -2,9 +2,11 @@
 import csv
 import json
 import tasks
+import time
 import server/scenarios {
   Reply, anonymous, count_files_containing, kill, move_clock, power_loss, start, wait,
 }
+import ./model { Cast, Detail, Doubt, Drawing, Seen, Shore, Slot, date_of, square }
 
 with scenarios
 
@@ -360,134 +362,175 @@ test "the sheet has every transect's crossings and rates, and blanks where there
   })
 }
 
-// A plain model, which shares no code with the server. Its shores are on a small grid, so they
-// often touch a transect at a corner, run along it, or share a date.
-type Slot = Int where 0 <= it <= 2
-type Across = Int where 0 <= it <= 4
-type Offshore = Int where 0 <= it <= 9
-type Corners = List<(Across, Offshore)> where 2 <= it.size <= 4
-type Doubt = Int where 1 <= it <= 3
-
-data ModelShore { period: Slot, doubt: Doubt, path: Corners }
-
 type Action =
-  | upload(Slot, ModelShore)
+  | upload(Slot, Shore, Drawing)
+  | redraw(Slot, Drawing)
+  | move_end(Slot, Shore)
   | redate(Slot, Slot)
+  | reweigh(Slot, Doubt)
   | remove(Slot)
-  | cast(Slot, Across)
+  | cast(Slot, Cast)
   | uncast(Slot)
   | crash
 
 type Actions = List<Action> where it.size <= 10
 
-// The model's transects run straight out from the baseline, this many centimetres.
-const model_reach = 8.0
+// What the server last said of a transect's rates, and the crossings that it had then.
+data Served { seen: List<Seen>, body: Text }
 
-fn ModelShore.distance(self, x: Int) -> F64? {
-  var heights = List<F64>()
-  for i in 1..@path.size {
-    ((x1, y1), (x2, y2)) = (@path[i - 1], @path[i])
-    if x1 == x and x2 == x {
-      heights.push(F64(min(y1, y2)))
-    } else if min(x1, x2) <= x <= max(x1, x2) {
-      heights.push(F64(y1) + F64((y2 - y1) * (x - x1)) / F64(x2 - x1))
-    }
-  }
-
-  heights.filter(y => y <= model_reach).min_by(y => y)
+// What the server should have. Slot i is the shoreline "s{i}" or the transect "t{i}".
+type Coast {
+  shores: List<Shore?> = [none, none, none],
+  casts: List<Cast?> = [none, none, none],
+  served: List<Served?> = [none, none, none],
 }
 
-// Periods are four years apart, which is a whole number of average years.
-fn date_of(period: Slot) -> Text { "{2000 + 4 * period}-01-01" }
+fn found_status(is_there: Bool, status: Int) -> Int {
+  if is_there { status } else { 404 }
+}
 
-data Seen { years: F64, distance: F64, doubt: Int }
+// Takes the action on both the server and the model.
+fn Coast.act(edit self, action: Action) {
+  match action {
+    :upload(slot, it, drawing) => {
+      reply = upload("s{slot}", date_of(it.period), it.file(drawing), it.doubt)
+      expect reply.status() == if @shores[slot] is none { 201 } else { 200 }
+      @shores[slot] = it
+    }
+    :redraw(slot, drawing) => if @shores[slot] is some(it) { @act(:upload(slot, it, drawing)) }
+    :move_end(slot, other) => if @shores[slot] is some(it) {
+      moved = Shore { ..it, path: it.path[..it.path.size - 1] + other.path[..1] }
+      @act(:upload(slot, moved, plainly))
+    }
+    :redate(slot, period) => {
+      reply = correct("s{slot}", json.object().put("date", date_of(period)).finish())
+      expect reply.status() == found_status(@shores[slot] is not none, 200)
+      if edit @shores[slot] is some(it) { it.period = period }
+    }
+    :reweigh(slot, doubt) => {
+      reply = correct("s{slot}", json.object().put("uncertainty_cm", doubt).finish())
+      expect reply.status() == found_status(@shores[slot] is not none, 200)
+      if edit @shores[slot] is some(it) { it.doubt = doubt }
+    }
+    :remove(slot) => {
+      reply = anonymous().delete("/shorelines/s{slot}")
+      expect reply.status() == found_status(@shores[slot] is not none, 204)
+      @shores[slot] = none
+    }
+    :cast(slot, it) => {
+      reply = put_line("t{slot}", it.from_x * square, 0, it.to.0 * square, it.to.1 * square)
+      expect reply.status() == match @casts[slot] {
+        _ if it.to == (it.from_x, 0) => 400
+        some(earlier) => if earlier == it { 200 } else { 409 }
+        none => 201
+      }
 
-// `seen` is in order of name. Returns the end-point rate and the weighted one.
-fn model_rates(seen: [Seen]) -> (F64, F64)? {
-  var first = try seen.first(), last = first, rise = 0.0, run = 0.0
-  for a in seen {
-    if a.years < first.years or (a.years == first.years and a.doubt < first.doubt) { first = a }
-    if a.years > last.years or (a.years == last.years and a.doubt < last.doubt) { last = a }
-    for b in seen {
-      weight = (b.years - a.years) / F64(a.doubt * b.doubt).powi(2)
-      rise += weight * (b.distance - a.distance)
-      run += weight * (b.years - a.years)
+      if reply.status() == 201 { @casts[slot] = it }
+    }
+    :uncast(slot) => {
+      reply = anonymous().delete("/transects/t{slot}")
+      expect reply.status() == found_status(@casts[slot] is not none, 204)
+      @casts[slot] = none
+      @served[slot] = none
+    }
+    :crash => {
+      kill()
+      start([])
+      @served = [none, none, none]
     }
   }
-
-  if first.years == last.years { return none }
-  ((last.distance - first.distance) / (last.years - first.years), rise / run)
 }
+
+const plainly = Drawing { detail: :plain, is_reversed: false }
 
 fn rounds_to(value: F64, reported: Str) -> Bool {
   reported.to_float() is some(number) and (number - value).abs() <= 0.005_000_1
 }
 
-fn expect_agreement(transect: Slot, x: Int, shores: [ModelShore?]) {
-  seen = shores.filter_map(it => {
-    found = try it
-    Seen { years: F64(4 * found.period), distance: try found.distance(x), doubt: found.doubt }
-  })
-
-  reply = rates_of("t{transect}")
+// Checks a transect's rates, and returns the cells that should begin its rows in the sheet.
+fn checked_rates(reply: Reply, seen: [Seen]) -> Text {
   expect reply.int_at("crossing_count") == seen.size
-  match model_rates(seen) {
-    some((end_point, weighted)) => {
-      expect rounds_to(end_point, reply.json_at("rates.end_point_cm_per_year"))
-      expect rounds_to(weighted, reply.json_at("rates.weighted_cm_per_year"))
-    }
-    none => expect reply.json_at("rates") == "null"
+  rates = model.rates(seen) else {
+    expect reply.json_at("rates") == "null"
+    return "{seen.size},,,,"
   }
+
+  end_point = reply.json_at("rates.end_point_cm_per_year")
+  weighted = reply.json_at("rates.weighted_cm_per_year")
+  expect rounds_to(rates.end_point, end_point) and rounds_to(rates.weighted, weighted)
+  expect reply.text_at("rates.earliest") == rates.earliest
+  expect reply.text_at("rates.latest") == rates.latest
+  "{seen.size},{rates.earliest},{rates.latest},{end_point},{weighted}"
 }
 
-fn upload_model(slot: Int, it: ModelShore) {
-  file = "x,y\n" + it.path.map(((x, y)) => "{x},{y}\n").join("")
-  expect upload("s{slot}", date_of(it.period), file, it.doubt).status() is 200 | 201
+// Checks a transect's crossings, and returns the cells that should end each of its rows.
+fn checked_crossings(reply: Reply, seen: [Seen]) -> List<Text> {
+  expect reply.int_at("crossings.size") == seen.size
+  var rows = List<Text>()
+  for i, it in seen.sorted_by(crossing => (crossing.period, crossing.slot)) {
+    listed = ["x", "y", "distance_cm"].map(field => reply.json_at("crossings.{i}.{field}"))
+    expect rounds_to(it.x, listed[0]) and rounds_to(it.y, listed[1])
+    expect rounds_to(it.distance, listed[2])
+    expect reply.text_at("crossings.{i}.shoreline") == "s{it.slot}"
+    expect reply.text_at("crossings.{i}.date") == date_of(it.period)
+    expect reply.int_at("crossings.{i}.uncertainty_cm") == it.doubt
+    rows.push("s{it.slot},{date_of(it.period)},{it.doubt},{listed.join(",")}")
+  }
+
+  if rows.is_empty() { [",,,,,"] } else { rows }
 }
 
-test "the server agrees with a plain model" (initial: [ModelShore; 3], actions: Actions) {
+// Compares the sheet and every transect's replies with the model.
+fn Coast.expect_agreement(edit self) {
+  began = Clock.now()
+  sheet = exported()
+  ended = Clock.now()
+  wait(1s)
+
+  var rows = List<Text>()
+  for slot in 0..@casts.size {
+    reply = rates_of("t{slot}")
+    cast = @casts[slot] else {
+      expect reply.status() == 404
+      continue
+    }
+
+    seen = cast.crossings(@shores)
+    first_cells = checked_rates(reply, seen)
+    for rest in checked_crossings(anonymous().get("/transects/t{slot}/crossings"), seen) {
+      rows.push("t{slot},{first_cells},{rest}")
+    }
+
+    // The rates were kept if the crossings are the same, and otherwise the sheet worked them out.
+    if @served[slot] is some(earlier) and earlier.seen == seen {
+      expect reply.body == earlier.body
+    } else {
+      expect time.parse(reply.text_at("computed_at")) is some(at) and began <= at <= ended
+    }
+
+    @served[slot] = Served { seen, body: reply.body }
+  }
+
+  expect sheet[1..] == rows
+}
+
+test "the server agrees with a plain model" (initial: [Shore; 3], third: Cast, actions: Actions) {
+  set_time_limit(120s)
   with_server(() => {
-    var shores: List<ModelShore?> = initial.map(it => some(it))
-    var transects: List<Int?> = [1, 2, none]
+    var coast = Coast {}
     _ = put_baseline()
-    _ = put_line("t0", 1, 0, 1, 8)
-    for slot, it in initial { upload_model(slot, it) }
-    _ = put_line("t1", 2, 0, 2, 8)
+    coast.act(:cast(0, Cast { from_x: 1, to: (1, 8) }))
+    for slot, detail in [Detail.plain, :fine, :finest] {
+      coast.act(:upload(slot, initial[slot], Drawing { detail, is_reversed: false }))
+    }
+
+    coast.act(:cast(1, Cast { from_x: 4, to: (0, 8) }))
+    coast.act(:cast(2, third))
+    coast.expect_agreement()
 
     for action in actions {
-      match action {
-        :upload(slot, it) => {
-          upload_model(slot, it)
-          shores[slot] = it
-        }
-        :redate(slot, period) => {
-          _ = correct("s{slot}", json.object().put("date", date_of(period)).finish())
-          if edit shores[slot] is some(it) { it.period = period }
-        }
-        :remove(slot) => {
-          _ = anonymous().delete("/shorelines/s{slot}")
-          shores[slot] = none
-        }
-        :cast(slot, x) => {
-          _ = put_line("t{slot}", x, 0, x, 8)
-          transects[slot] = transects[slot] else x
-        }
-        :uncast(slot) => {
-          _ = anonymous().delete("/transects/t{slot}")
-          transects[slot] = none
-        }
-        :crash => {
-          kill()
-          start([])
-        }
-      }
-
-      for slot, transect in transects {
-        match transect {
-          some(x) => expect_agreement(slot, x, shores)
-          none => expect rates_of("t{slot}").status() == 404
-        }
-      }
+      coast.act(action)
+      coast.expect_agreement()
     }
   })
 }

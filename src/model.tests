@@ -1,0 +1,120 @@
+// A plain model of a coast, which shares no code with the server. It's drawn on a small grid, so
+// shores often touch a transect at a corner, run along it, or share a date.
+
+// The side of a grid square, in centimetres.
+pub const square = 600
+
+pub type Slot = Int where 0 <= it <= 2
+pub type Doubt = Int where 1 <= it <= 3
+type Across = Int where 0 <= it <= 4
+type Offshore = Int where 0 <= it <= 9
+type Corner = (Across, Offshore)
+type Corners = List<Corner> where 2 <= it.size <= 7
+
+// A transect, from the baseline along y = 0. It may slant, or even lie along the baseline.
+pub data Cast { from_x: Across, to: Corner }
+
+pub data Shore { period: Slot, doubt: Doubt, path: Corners }
+
+// How many segments a file has from each corner to the next. At its finest, even one such stretch
+// fills several of the runs that the server's search skips.
+pub table Detail | steps: Int {
+  plain          | 1
+  halved         | 2
+  fine           | 150
+  finest         | 600
+}
+
+// The same shore can be written in many ways, and none of them changes a crossing.
+pub data Drawing { detail: Detail, is_reversed: Bool }
+
+pub fn Shore.file(self, drawing: Drawing) -> Text {
+  steps = drawing.detail.steps
+  var rows: List<Text> = ["{@path[0].0 * square},{@path[0].1 * square}\n"]
+  for i in 1..@path.size {
+    ((x1, y1), (x2, y2)) = (@path[i - 1], @path[i])
+    for step in 1..=steps {
+      gone = step * square / steps
+      rows.push("{x1 * square + (x2 - x1) * gone},{y1 * square + (y2 - y1) * gone}\n")
+    }
+  }
+
+  if drawing.is_reversed { rows.reverse() }
+  "x,y\n" + rows.join("")
+}
+
+// Periods are four years apart, which is a whole number of average years.
+pub fn date_of(period: Slot) -> Text { "{2000 + 4 * period}-01-01" }
+
+// How far along the transect it first meets the segment, from 0 to 1. Each answer is one division
+// of small whole numbers, so two are equal just if their places are.
+fn Cast.share_to(self, a: Corner, b: Corner) -> F64? {
+  (dx, dy) = (@to.0 - @from_x, @to.1)
+  (ax, ay, bx, by) = (a.0 - @from_x, a.1, b.0 - @from_x, b.1)
+  turn = F64(dx * (by - ay) - dy * (bx - ax))
+  if turn != 0.0 {
+    along_transect = F64(ax * by - ay * bx) / turn
+    along_shore = F64(ax * dy - ay * dx) / turn
+    is_met = 0.0 <= along_transect <= 1.0 and 0.0 <= along_shore <= 1.0
+    return if is_met { along_transect } else { none }
+  }
+
+  // They're parallel, so they can only meet if they're in line.
+  if ax * dy != ay * dx { return none }
+  size = F64(dx * dx + dy * dy)
+  (one, other) = (F64(ax * dx + ay * dy) / size, F64(bx * dx + by * dy) / size)
+  if max(one, other) < 0.0 or min(one, other) > 1.0 { none } else { max(min(one, other), 0.0) }
+}
+
+// A crossing, in centimetres.
+pub data Seen { slot: Int, period: Slot, doubt: Doubt, x: F64, y: F64, distance: F64 }
+
+// Returns the transect's crossings in order of slot, which is the order of their names.
+pub fn Cast.crossings(self, shores: [Shore?]) -> List<Seen> {
+  var seen = List<Seen>()
+  for slot, it in shores {
+    shore = it else continue
+    var shares = List<F64>()
+    for i in 1..shore.path.size {
+      if @share_to(shore.path[i - 1], shore.path[i]) is some(share) { shares.push(share) }
+    }
+
+    nearest = shares.min_by(share => share) else continue
+    (dx, dy) = (F64((@to.0 - @from_x) * square) * nearest, F64(@to.1 * square) * nearest)
+    seen.push(Seen {
+      slot,
+      period: shore.period,
+      doubt: shore.doubt,
+      x: F64(@from_x * square) + dx,
+      y: dy,
+      distance: (dx * dx + dy * dy).sqrt(),
+    })
+  }
+
+  seen
+}
+
+pub data ModelRates { earliest: Text, latest: Text, end_point: F64, weighted: F64 }
+
+// `seen` is in order of name.
+pub fn rates(seen: [Seen]) -> ModelRates? {
+  var first = try seen.first(), last = first, rise = 0.0, run = 0.0
+  for a in seen {
+    if a.period < first.period or (a.period == first.period and a.doubt < first.doubt) { first = a }
+    if a.period > last.period or (a.period == last.period and a.doubt < last.doubt) { last = a }
+    for b in seen {
+      years = F64(4 * (b.period - a.period))
+      weight = years / F64(a.doubt * b.doubt).powi(2)
+      rise += weight * (b.distance - a.distance)
+      run += weight * years
+    }
+  }
+
+  if first.period == last.period { return none }
+  ModelRates {
+    earliest: date_of(first.period),
+    latest: date_of(last.period),
+    end_point: (last.distance - first.distance) / F64(4 * (last.period - first.period)),
+    weighted: rise / run,
+  }
+}

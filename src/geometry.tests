@@ -58,3 +58,17 @@ test "a point is near a segment if it's within a centimetre" {
   expect point(500, 166).is_near(a, slant) and point(500, 167).is_near(a, slant)
   expect not point(500, 165).is_near(a, slant) and not point(500, 168).is_near(a, slant)
 }
+
+// The square is two centimetres wide, so a segment that's in it and meets no side is just its
+// centre.
+test "a segment is near a point just if it reaches the square around it" {
+  centre = point(0, 0)
+  corners = [point(-1, -1), point(1, -1), point(1, 1), point(-1, 1), point(-1, -1)]
+  sides = List.filled_by(4, i => Line { start: corners[i], end: corners[i + 1] })
+  grid = List.filled_by(81, i => point(i % 9 - 4, i / 9 - 4))
+  for a in grid {
+    for b in grid {
+      expect centre.is_near(a, b) == (a == centre or sides.any(side => side.meet(a, b) is not none))
+    }
+  }
+}

@@ -362,6 +362,72 @@ test "the sheet has every transect's crossings and rates, and blanks where there
   })
 }
 
+test "callers who ask for the same new rates at once are all given the ones that are kept" {
+  with_server(() => {
+    survey_coast()
+    bodies = simulate(only: [], () => tasks.map_index(3, _ => rates_of("west").body))
+    wait(1s)
+    kept = rates_of("west").body
+    expect bodies == [kept, kept, kept]
+  })
+}
+
+test "a sheet that overlaps a correction shows one moment, and brings no old rate back" {
+  with_server(() => {
+    survey_coast()
+    before = exported()
+    (sheet, kept) = simulate(only: [], () => tasks.all(exported, () => {
+      expect upload("new", "2004-01-01", shore(900)).status() == 200
+      rates_of("west").body
+    }))
+
+    wait(1s)
+    expect sheet == before or sheet == exported()
+    expect rates_of("west").body == kept
+    expect end_point_rate("west") == "100.00" and end_point_rate("east") == "100.00"
+  })
+}
+
+type Change = add | replace | redate | remove
+
+// Everything that's served about the shoreline "s", and about a transect that it crosses.
+fn served_about_s() -> Text {
+  record = anonymous().get("/shorelines/s")
+  file = anonymous().get("/shorelines/s/trace")
+  expect file.status() == record.status()
+  saved = if record.status() == 404 { "none" } else { "{record.text_at("date")} {file.body}" }
+  "{saved}; {crossings("west").join(", ")}; {end_point_rate("west")}"
+}
+
+test "whatever fails, a shoreline's file, crossings and rates change together or not at all" {
+  set_time_limit(120s)
+  change = each(Change.all)
+  with_server(() => {
+    survey_coast()
+    if change != :add { _ = upload("s", "2008-01-01", shore(900)) }
+    before = served_about_s()
+    reply = simulate(() => match change {
+      :add | :replace => upload("s", "2008-01-01", shore(100))
+      :redate => correct("s", `{"date":"2016-01-01"}`)
+      :remove => anonymous().delete("/shorelines/s")
+    })
+
+    changed = match change {
+      :add | :replace => "2008-01-01 {shore(100)}; old 500.00, new 600.00, s 100.00; -50.00"
+      :redate => "2016-01-01 {shore(900)}; old 500.00, new 600.00, s 900.00; 25.00"
+      :remove => "none; old 500.00, new 600.00; 25.00"
+    }
+
+    after = served_about_s()
+    expect after == changed or (after == before and reply.end is not :status(200 | 201 | 204))
+
+    // What has been served doesn't go back.
+    power_loss()
+    start([])
+    expect served_about_s() == after
+  })
+}
+
 type Action =
   | upload(Slot, Shore, Drawing)
   | redraw(Slot, Drawing)

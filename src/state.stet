@@ -72,6 +72,8 @@ fn Baseline.passes(self, point: Point) -> Bool {
 
 // Returns false if the transect is already there. One can't be moved, since reports name it.
 pub fn State.add_transect(edit self, name: Str, line: Line) -> Bool {
+  claim if succeeds { @transects.row(name)?.line == line }
+
   if @transects.get(name) is some(transect) {
     if transect.line == line { return false }
     fail error.conflict("another transect has that name", code: "name_taken")
@@ -133,8 +135,24 @@ pub fn State.remove_transect(edit self, name: Str) {
   _ = @crossings.remove_range(:under(name))
 }
 
+// Whether this shoreline is now as given, the others are as they were, and so is each transect that
+// it neither crossed nor crosses.
+spec fn State.changes_just(self, before: State, name: Text, shoreline: Shoreline?) -> Bool {
+  identical(@shorelines.row(name), shoreline)
+    and @shorelines.differs_only_at(before.shorelines, name)
+    and every transect: Text {
+      if before.crossings.row((transect, name)) is none
+          and @crossings.row((transect, name)) is none {
+        @has_same_crossings(before, transect)
+      }
+    }
+}
+
 // Adds a shoreline or replaces it. Returns whether it's new.
 pub fn State.put_shoreline(edit self, name: Str, take shoreline: Shoreline) -> Bool {
+  claim succeeds == (old @shorelines.has(name) or old @shorelines.size() < max_shorelines)
+  claim if succeeds { @changes_just(old self, name, old shoreline) }
+
   is_new = not @shorelines.has(name)
   if is_new and @shorelines.size() >= max_shorelines {
     fail error.conflict("there's no room for more shorelines", code: "too_many_shorelines")
@@ -152,6 +170,15 @@ pub fn State.correct_shoreline(
   date: Date?,
   uncertainty_cm: Uncertainty?,
 ) -> Shoreline {
+  claim succeeds == old @shorelines.has(name)
+  claim if succeeds and (old @shorelines).row(name) is some(was) {
+    @changes_just(old self, name, result)
+      and result.date == (date else was.date)
+      and result.uncertainty_cm == (uncertainty_cm else was.uncertainty_cm)
+      and identical(result.trace, was.trace)
+      and identical(result.file, was.file)
+  }
+
   var shoreline = error.found(@shorelines.get(name))
   shoreline.date = date else shoreline.date
   shoreline.uncertainty_cm = uncertainty_cm else shoreline.uncertainty_cm
@@ -161,6 +188,9 @@ pub fn State.correct_shoreline(
 }
 
 pub fn State.remove_shoreline(edit self, name: Str) {
+  claim succeeds == old @shorelines.has(name)
+  claim if succeeds { @changes_just(old self, name, none) }
+
   if not @shorelines.has(name) { fail error.not_found() }
   @shorelines.remove(name)
   @update_crossings(name)
@@ -355,6 +385,13 @@ pub State is saved_state.Stored {
     if not tx.skips_proof {
       // The recorded crossings are exactly those of today's shorelines and transects.
       proved require if before.is_valid() { after.is_valid() }
+
+      // A transect is never moved.
+      proved require every name: Text {
+        if before.transects.row(name) is some(was) and transects.row(name) is some(now) {
+          now.line == was.line
+        }
+      }
 
       // A revision stands for one line and one set of crossings, for good.
       proved require after.follows(before)

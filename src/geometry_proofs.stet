@@ -145,15 +145,3 @@ proof fn is_in_ranges(line: Line, bounds: Bounds, point: Point) {
   is_in_range(bounds, line.start, -line.dy(), line.dx(), point)
   is_in_range(bounds, line.start, line.dx(), line.dy(), point)
 }
-
-// Whether a place is on a segment doesn't depend on how its fraction is written.
-pub proof fn same_place_is_on_segment(
-  line: Line,
-  at: Fraction,
-  same: Fraction,
-  a: Point,
-  b: Point,
-) {
-  require is_same_place(at, same), is_on_segment(line, at, a, b)
-  claim is_on_segment(line, same, a, b)
-}

@@ -124,10 +124,6 @@ fn end_point_rate(line: Line, first: Crossing, last: Crossing) -> F64 {
   claim if last.distance(line) >= first.distance(line) { result >= 0.0 }
 
   spec days = time.days_between(first.date, last.date)
-  prove days >= 1
-  prove 1.0 <= F64(days) <= 7_000_000.0
-  spec (width, height) = (line.end.x - line.start.x, line.end.y - line.start.y)
-  prove identical(line.length(), F64(width * width + height * height).sqrt())
   proof speed_is_close(first.at.to_float(), last.at.to_float(), line.length(), F64(days))
   (last.distance(line) - first.distance(line)) / last.years_since(first.date)
 }

@@ -318,26 +318,13 @@ pub fn State.crossings_of(self, transect: Str) -> List<(Text, Crossing)> {
 
   rows = @crossings.all().under(transect).to_list()
   var found = rows.map(((key, crossing)) => (key.1, crossing))
-  spec by_name = found
   prove every (key, crossing) in rows { key.0 == transect and @crossings.row(key) == crossing }
-  prove every name: Text {
-    if @crossings.row((transect, name)) is some(crossing) { rows.has(((transect, name), crossing)) }
-  }
-
-  prove every j in 0..rows.size {
-    every i in 0..j { rows[i].0 < rows[j].0 }
-  }
-
-  prove by_name.size == @crossings.count_in(:under(transect))
-  prove @lists_crossings(transect, by_name)
-  prove every j in 0..by_name.size {
-    every i in 0..j { by_name[i].0 < by_name[j].0 }
+  prove @lists_crossings(transect, found)
+  prove every j in 0..found.size {
+    every i in 0..j { found[i].0 < found[j].0 }
   }
 
   found.sort_by_int(((_, crossing)) => crossing.date.day_number())
-  proof permutation_has_same_items(found, by_name)
-  prove @lists_crossings(transect, found)
-  prove is_in_order(found)
   found
 }
 

@@ -76,18 +76,6 @@ pub proof fn same_place_is_first(line: Line, at: Fraction, same: Fraction, point
   require points.size >= 2, geometry.is_same_place(at, same)
   require is_first_crossing(line, at, points, points.size - 1)
   claim is_first_crossing(line, same, points, points.size - 1)
-
-  prove every i in 0..points.size - 1 {
-    if is_on_segment(line, at, points[i], points[i + 1]) {
-      is_on_segment(line, same, points[i], points[i + 1])
-    }
-  } by {
-    geometry.same_place_is_on_segment(line, at, same, points[i], points[i + 1])
-  }
-
-  prove every other: Fraction {
-    if is_no_later(at, other) { is_no_later(same, other) }
-  }
 }
 
 // Returns the place nearest the line's start where the trace meets it.

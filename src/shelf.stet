@@ -34,10 +34,12 @@ pub fn Shelf.find(self, name: Str, revision: Int) -> KeptRates? {
 pub fn Shelf.keep(edit self, name: Str, revision: Int, kept: KeptRates, today: State) -> KeptRates {
   claim result == ((old self).find(name, revision) else kept)
 
-  // They're kept, unless a later revision's are there or there's no room.
+  // They're kept, unless a later revision's are there, or it's full of rates that are in use.
   claim match (old @entries).get(name) {
     some(entry) => entry.revision > revision or @find(name, revision) == result
-    none => @entries.size == max_entries or @find(name, revision) == result
+    none => @find(name, revision) == result
+      or (@entries.size == max_entries
+        and every other, entry in @entries { not today.has_superseded(other, entry.revision) })
   }
 
   // No rates are ever found under another transect or revision than their own.

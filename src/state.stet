@@ -307,6 +307,7 @@ fn State.update_crossings(edit self, name: Str) {
 // Whether the transect has been revised or removed since it had this revision.
 pub fn State.has_superseded(self, name: Str, revision: Int) -> Bool {
   claim if @transects.row(name) is some(transect) and transect.revision == revision { not result }
+  claim if @transects.row(name) is none and revision <= @last_revision { result }
 
   revision <= @last_revision and @transects.get(name)?.revision != revision
 }

@@ -37,17 +37,31 @@ Both of t1's rates are -20.00 cm a year.
 The regression is the least-squares slope of distance against time, with weights of 1 / uncertainty². A year is 365.25 days. NOTES.md has the limits, and what was decided where the spec is silent.
 
 ## What's proved
-- The crossing found for a trace and a transect lies exactly on both, and is the nearest such point to the transect's start. None is found only if they don't meet.
-- After every change, the saved crossings are just those of the saved shorelines and transects.
-- Given a transect's crossings, there's a rate if and only if they have at least two dates, so never with fewer than two crossings. The end-point rate is worked out from a crossing on the earliest date and one on the latest.
-- Rates are kept under their transect's revision. A change to its crossings gives it a revision that its name has never had, and no other change alters its revision.
-- The baseline doesn't change while there's a transect.
+**Crossings**
+- After every change, a shoreline and a transect have a saved crossing just if they meet. It lies exactly on both, is the nearest such point to the transect's start, and has the shoreline's date and uncertainty.
+- Adding, correcting or removing a shoreline does just that, and alters no other shoreline. Once the request has been read, it's refused only if there's no such shoreline or no room for a new one. The store can still refuse it, for lack of disk, memory or time.
+- A transect never moves, and the baseline doesn't change while there's a transect.
 
-The baseline rule, and that changed crossings get a new revision, are also checked on every change. The proofs take the store library's word for what its tables do.
+**Rates**
+- A transect's rates are worked out from all of its saved crossings, each once, and from no other transect's.
+- There's a rate if and only if those have at least two dates, so never with fewer than two crossings.
+- The end-point rate runs from the earliest crossing to the latest. Among those on one date it takes the least uncertain, and then the first by name.
+- Before it's rounded, that rate is within 0.001 cm a year of a separately written floating-point formula, and its sign never contradicts the two distances.
+
+**Kept rates**
+- Each transect has a revision. It changes just when a crossing comes or goes, or changes its place, date or uncertainty. A name and a revision never stand for two different lines or sets of crossings.
+- Rates are kept and found only under the name and the revision that they were worked out for. `GET /transects/:name/rates` looks up the transect's revision, and works rates out only if none are kept under it.
+- Kept rates are dropped only once their transect has been revised or removed. There's at most one entry for a name, and 20,000 in all. Removed transects' entries make way when that's reached.
+
+The baseline rule, and that changed crossings get a new revision, are also checked on every change.
+
+**Where the proofs stop.** They cover calls that return, and take the libraries' word for what the store's tables and a lock do. They end at the values that a handler passes in and gets back, so they don't cover reading a request or writing a reply. That no stale rate is served follows from the three points on kept rates, given that a request reads the store's latest data and that kept rates end with the process. That last step is only tested.
 
 ## What's only tested
-- The arithmetic of both rates, which is in floating point, and the choice among crossings on one date. They're compared with a plain model, and the regression with exact arithmetic too.
-- Fetching a transect's crossings for its rates, and that kept rates are served until its revision changes and no longer.
-- Reading trace files, that a transect starts on the baseline, and what the replies and the sheet say.
-- That a shoreline is saved whole or not at all through crashes and disk faults, and that callers can act at once.
+- The regression's arithmetic, the rounding of both rates, and how near they come to exact arithmetic.
+- What the replies and the sheet say, including each crossing's position. A plain model is compared with the crossings, the rates and the sheet, and with whether rates were kept, after each of a series of random changes. It has slanting transects, traces of thousands of points, and crashes.
+- Reading trace files, that a transect starts on the baseline, and that a valid baseline or transect is accepted.
+- That a shoreline's file, crossings and rates change together or not at all through crashes and disk faults, and that callers can act at once.
 - The largest inputs, by test/largest.py and, with ten million crossings, slow/full.sh.
+
+Memory is only measured by hand. With 10,000 transects and two shorelines, the server stays at about 27 MB through 200 corrections that are each followed by a download of the sheet.

@@ -362,6 +362,19 @@ test "the sheet has every transect's crossings and rates, and blanks where there
   })
 }
 
+test "shorelines that are named for their month are marked as text in the sheet" {
+  with_server(() => {
+    _ = put_baseline()
+    _ = put_transect("MAR12", 100)
+    _ = upload("Oct2000", "2000-10-01", shore(500))
+    _ = upload("Oct-04", "2004-10-01", shore(600))
+    expect exported()[1..] == [
+      "'MAR12,2,2000-10-01,2004-10-01,25.00,25.00,'Oct2000,2000-10-01,100,100.00,500.00,500.00",
+      "'MAR12,2,2000-10-01,2004-10-01,25.00,25.00,'Oct-04,2004-10-01,100,100.00,600.00,600.00",
+    ]
+  })
+}
+
 test "callers who ask for the same new rates at once are all given the ones that are kept" {
   with_server(() => {
     survey_coast()

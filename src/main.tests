@@ -375,6 +375,77 @@ test "shorelines that are named for their month are marked as text in the sheet"
   })
 }
 
+// Expects a transect and a shoreline with each name to be in the sheet, with `mark` before the
+// name.
+fn expect_names_in_sheet(names: [Text], mark: Str) {
+  _ = put_baseline()
+  for i, name in names {
+    expect put_transect(name.percent_encode(), 10 * i).status() == 201
+    expect upload(name.percent_encode(), "2000-01-01", shore(500, 10 * i, 10 * i + 1)).status()
+      == 201
+  }
+
+  rows = csv.rows(anonymous().get("/rates.csv").body, ',')
+  expect rows[1..].map(row => (copy row[0], copy row[6]))
+    == names.sorted().map(name => ("{mark}{name}", "{mark}{name}"))
+}
+
+test "a name that's a date, in any month and layout, is marked as text in the sheet" {
+  full = each(
+    "January",
+    "February",
+    "March",
+    "April",
+    "May",
+    "June",
+    "July",
+    "August",
+    "September",
+    "October",
+    "November",
+    "December",
+  )
+
+  var names = Set<Text>()
+  for month in [full, full[..3], full.first_bytes(4)] {
+    for m in [copy month, month.lower_ascii(), month.upper_ascii()] {
+      for gap in ["", " ", "-", "."] {
+        names.extend(["{m}{gap}2012", "{m}{gap}9", "3{gap}{m}", "3{gap}{m}{gap}2020"])
+      }
+
+      names.extend(["{m} 1, 2020", "{m} 1 2020 9:30 PM", " {m} 2020 "])
+    }
+  }
+
+  with_server(() => expect_names_in_sheet(names.keys(), "'"))
+}
+
+test "a name that's a time, a number or a formula is marked as text in the sheet" {
+  with_server(
+    () => expect_names_in_sheet(
+      [
+        "9 am", "9PM", "9:30 PM", "12 A", "4 p", "12:30", "2020-06-01T10:00:00", "2020-06-01",
+        "1-2",
+        "007", "1.10", "1E3", "50%", "(5)", "-5", "123456789012345", "TRUE", "=1+1", "@t1",
+      ],
+      "'",
+    )
+  )
+}
+
+test "any other name is in the sheet as it is" {
+  with_server(
+    () => expect_names_in_sheet(
+      [
+        "t1", "T-001", "A1", "P12", "5a", "12", "PM3", "May", "Ma1", "Marsh2", "Decoy 4",
+        "Oct_2012",
+        "lidar Oct2012", "May 2020 lidar", "2020 aerial", "line:4", "plage-été-3",
+      ],
+      "",
+    )
+  )
+}
+
 test "callers who ask for the same new rates at once are all given the ones that are kept" {
   with_server(() => {
     survey_coast()

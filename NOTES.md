@@ -25,7 +25,7 @@
 - A correction that leaves a crossing's place, date and uncertainty as they were leaves that transect's kept rates too.
 - Any valid date is accepted, even one in the future.
 - Positions, distances and rates are shown to two decimal places. Rates are worked out before that rounding.
-- In the sheet, a missing rate is blank, and a transect that nothing crosses has one row. A name that a spreadsheet would run or alter gets a ' before it.
+- In the sheet, a missing rate is blank, and a transect that nothing crosses has one row. A name that a spreadsheet would run, or turn into a number, a date or a time, gets a ' before it, as in '007 and 'Oct2012. Only English month names are known.
 - The sheet shows the data as it was when the download began, and a download is cut off after 20 minutes.
 - Sizes: a name has up to 100 bytes, a coordinate is within 100,000 km of 0, a transect spans up to 100 km in x and in y, and an uncertainty is from 1 cm to 100 km. The baseline has up to 10,000 points, and a trace up to 100,000 points and 100 columns in 8 MiB.
 - Quotas: 10,000 transects, 1,000 shorelines and 1 GiB of trace files.

@@ -98,10 +98,42 @@ fn CrossingView.cells(self) -> List<Text> {
   [@shoreline, "{@date}", "{@uncertainty_cm}", "{@x}", "{@y}", "{@distance_cm}"]
 }
 
+const months: List<Text> = [
+  "january", "february", "march", "april", "may", "june",
+  "july", "august", "september", "october", "november", "december",
+]
+
+const digits_and_date_signs = ascii_set("0123456789 -.,:")
+
+fn is_month(word: Str) -> Bool {
+  word.size >= 3 and months.any(month => month.starts_with(word))
+}
+
+// Whether the name's words are those of a date or a time, as in Oct2012, 9 pm or 2020-06-01T10:00.
+fn has_date_words(name: Str) -> Bool {
+  text = name.trim().lower_ascii()
+  words = text.split_in(digits_and_date_signs).filter(word => not word.is_empty())
+  match words {
+    ["am" | "pm"] => text.ends_with(words[0])
+    ["a" | "p"] => text.ends_with(" {words[0]}")
+    ["t"] => text.has(':')
+    [month] | [month, "am" | "pm"] => is_month(month)
+    else => false
+  }
+}
+
+// :words lets dates with words through. :codes marks every name with a digit, even t1, so it's only
+// used for those.
+fn name_format(name: Str) -> csv.ColumnFormat {
+  if has_date_words(name) { :codes } else { :words }
+}
+
+// Both parts of a row begin with a name.
 fn add_row(edit sheet: csv.Writer, start: [Text], rest: [Text]) {
-  for cell in start { sheet.write_cell(cell) }
-  for cell in rest { sheet.write_cell(cell) }
-  sheet.end_row()
+  var formats = List.filled(start.size + 1, csv.ColumnFormat.general)
+  formats[0] = name_format(start[0])
+  formats[start.size] = name_format(rest[0])
+  sheet.write_row_with_nulls(start + rest, nulls: [], kinds: formats)
 }
 
 // A row for each crossing, which repeats its transect's rates. A transect that nothing crosses
@@ -109,8 +141,7 @@ fn add_row(edit sheet: csv.Writer, start: [Text], rest: [Text]) {
 // it can have ten million rows.
 fn export_sheet(_: Anyone, edit out: http.Stream) {
   state = database.state()
-  var sheet =
-    csv.Writer.for_people(',', [:words, :general, :general, :general, :general, :general, :words])
+  var sheet = csv.Writer.for_people(',')
   sheet.write_row(transect_columns + rate_columns + crossing_columns)
 
   out.send_with(http.bytes(200, sheets.content_type, []).as_attachment("rates.csv"), body => {

@@ -2,7 +2,10 @@
 
 ## Open questions about the spec
 - **Which crossing counts if one shoreline meets a transect several times,** as around a spit? The one nearest the baseline is recorded, and the others aren't.
-- **What if crossings share a date?** If all of a transect's do, no time has passed, so it has no rate. If several are the earliest or the latest, the end-point rate takes the least uncertain, and of those the first by shoreline name. The regression uses them all.
+- **What if crossings share a date?** If all of a transect's do, no time has passed, so it has no rate. If several are the earliest or the latest, the end-point rate takes the least uncertain, and of those the first by shoreline name. The regression uses them all. So names can decide a rate: if each survey has an island and the mainland as separate shorelines, it may run from the island to the mainland, and show a retreat where nothing moved. Should it take the one nearest the baseline instead, as it does within one trace?
+- **Should a blank line in a trace be refused?** It's skipped, so two stretches with a blank line between them are joined, and a transect through the gap gets a crossing where there's no shore.
+- **Should a late upload be able to undo a correction?** The last write wins. An upload ignores `If-Match` and, unlike the other writes, an `idempotency-key`, so a retry replaces any correction or removal that was made since the first try.
+- **How much memory may it need?** The quotas allow more data than a small machine holds, and once memory is full a large shoreline may not be removable until the limit is raised (README.md). Lower quotas, or keeping traces and crossings on disk, would avoid that.
 - **Must kept rates outlast a restart?** Crossings are saved, but rates are kept in memory. After a restart they're worked out again from the same crossings, and come out the same.
 - **Is there one baseline, and which side is it on?** There's one for the whole service, taken to be on land, so a positive rate is an advance. With a baseline at sea, the signs mean the opposite.
 - **Who may change the data?** The spec names no accounts, so anyone who can reach the service may.
@@ -19,7 +22,9 @@
 
 ## Other rules
 - Touching counts as crossing. Where a shoreline runs along a transect, the crossing is where the overlap begins.
-- A trace is one unbroken line, and blank lines in its file don't break it. Upload separate stretches as separate shorelines, which may share a date. Other columns in the file are ignored.
+- A trace is one unbroken line, and empty lines in its file don't break it. Upload separate stretches as separate shorelines, which may share a date.
+- Other columns in a trace's file are ignored, but all of it has to be valid CSV in UTF-8. It's refused if two columns have one name, or a row has the wrong number of cells, as a line of spaces does.
+- A download of a trace that's being replaced can get 503. Try it again.
 - A transect starts within 1 cm of the baseline in x and in y, since a slanting baseline passes through few whole points. It needn't be at a right angle.
 - A transect can't be moved. Sending the same one again changes nothing, and a different one under its name gets 409 until the first is removed.
 - A correction that leaves a crossing's place, date and uncertainty as they were leaves that transect's kept rates too.
@@ -27,6 +32,6 @@
 - Positions, distances and rates are shown to two decimal places. Rates are worked out before that rounding.
 - In the sheet, a missing rate is blank, and a transect that nothing crosses has one row. A name that a spreadsheet would run, or turn into a number, a date or a time, gets a ' before it, as in '007 and 'Oct2012. Only English month names are known.
 - The sheet shows the data as it was when the download began, and a download is cut off after 20 minutes.
-- Sizes: a name has up to 100 bytes, a coordinate is within 100,000 km of 0, a transect spans up to 100 km in x and in y, and an uncertainty is from 1 cm to 100 km. The baseline has up to 10,000 points, and a trace up to 100,000 points and 100 columns in 8 MiB.
-- Quotas: 10,000 transects, 1,000 shorelines and 1 GiB of trace files.
-- A change that needs over 5 s of CPU time gets 422 and saves nothing. It takes a scribble that crosses thousands of transects thousands of times each.
+- Sizes: a name has up to 100 bytes and no slash, a coordinate is within 100,000 km of 0, a transect spans up to 100 km in x and in y, and an uncertainty is from 1 cm to 100 km. The baseline has up to 10,000 points, and a trace up to 100,000 points and 100 columns in 8 MiB.
+- Quotas: 10,000 transects, 1,000 shorelines and 1 GiB of trace files. An upload that would pass that gets 403, even if it's a correction.
+- A change that needs over 5 s of CPU time gets 422 and saves nothing. It takes a long trace that sweeps back and forth past thousands of transects, as one does if its points are out of order.

@@ -39,7 +39,7 @@ The regression is the least-squares slope of distance against time, with weights
 ## What's proved
 **Crossings**
 - After every change, a shoreline and a transect have a saved crossing just if they meet. It lies exactly on both, is the nearest such point to the transect's start, and has the shoreline's date and uncertainty.
-- Adding, correcting or removing a shoreline does just that, and alters no other shoreline. Once the request has been read, it's refused only if there's no such shoreline or no room for a new one. The store can still refuse it, for lack of disk, memory or time.
+- Adding, correcting or removing a shoreline does just that, and alters no other shoreline. Once the request has been read, it's refused only if there's no such shoreline or there are already 1,000. The store can still refuse it, for lack of disk, memory or time, or because the trace files would pass their quota.
 - A transect never moves, and the baseline doesn't change while there's a transect.
 
 **Rates**
@@ -60,8 +60,14 @@ The baseline rule, and that changed crossings get a new revision, are also check
 ## What's only tested
 - The regression's arithmetic, the rounding of both rates, and how near they come to exact arithmetic.
 - What the replies and the sheet say, including each crossing's position. A plain model is compared with the crossings, the rates and the sheet, and with whether rates were kept, after each of a series of random changes. It has slanting transects, traces of thousands of points, and crashes.
-- Reading trace files, that a transect starts on the baseline, and that a valid baseline or transect is accepted.
+- Which names get a ' in the sheet. No real spreadsheet is tried.
+- Reading trace files, that a transect starts on the baseline, that a valid baseline or transect is accepted, and that adding or removing a transect leaves the other transects and the shorelines alone.
 - That a shoreline's file, crossings and rates change together or not at all through crashes and disk faults, and that callers can act at once.
 - The largest inputs, by test/largest.py and, with ten million crossings, slow/full.sh.
 
-Memory is only measured by hand. With 10,000 transects and two shorelines, the server stays at about 27 MB through 200 corrections that are each followed by a download of the sheet.
+## Memory
+Traces and crossings are all held in memory: about 1.6 MB for a trace of 100,000 points, and 50 MB for a million crossings with short names. Give the server twice what your data needs, which is about 5 GB at the quotas. Its limit is `STET_MEMORY`, or else the container's or the machine's memory.
+
+At three quarters of the limit, uploads get 507, and so can the removal of a large shoreline. To make room then, restart with a higher `STET_MEMORY`, such as 1300M in place of 1G, and remove shorelines.
+
+These figures are only measured by hand. With 10,000 transects and two shorelines, the server stays at about 27 MB through 200 corrections that are each followed by a download of the sheet.

@@ -61,7 +61,7 @@ fn download(_: Anyone, edit out: http.Stream, request: Request, name: Name) {
 
 data Survey is http.Query { date: Date, uncertainty_cm: Uncertainty }
 
-// This ignores an idempotency key. The name is the client's, so a repeat only saves the same again.
+// This ignores an idempotency key, so a repeat is saved again, over any change made in between.
 fn upload(
   _: Anyone<NoLimit>,
   request: Request,

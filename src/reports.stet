@@ -128,12 +128,17 @@ fn name_format(name: Str) -> csv.ColumnFormat {
   if has_date_words(name) { :codes } else { :words }
 }
 
-// Both parts of a row begin with a name.
-fn add_row(edit sheet: csv.Writer, start: [Text], rest: [Text]) {
+// Both parts of a row begin with a name. A Writer's formats are fixed, so each row has its own.
+fn row(start: [Text], rest: [Text]) -> Text {
   var formats = List.filled(start.size + 1, csv.ColumnFormat.general)
   formats[0] = name_format(start[0])
   formats[start.size] = name_format(rest[0])
-  sheet.write_row_with_nulls(start + rest, nulls: [], kinds: formats)
+
+  var writer = csv.Writer.for_people(',', formats)
+  for cell in start { writer.write_cell(cell) }
+  for cell in rest { writer.write_cell(cell) }
+  writer.end_row()
+  writer.take_text()
 }
 
 // A row for each crossing, which repeats its transect's rates. A transect that nothing crosses
@@ -141,21 +146,19 @@ fn add_row(edit sheet: csv.Writer, start: [Text], rest: [Text]) {
 // it can have ten million rows.
 fn export_sheet(_: Anyone, edit out: http.Stream) {
   state = database.state()
-  var sheet = csv.Writer.for_people(',')
-  sheet.write_row(transect_columns + rate_columns + crossing_columns)
-
   out.send_with(http.bytes(200, sheets.content_type, []).as_attachment("rates.csv"), body => {
-    body.add("{byte_order_mark}{sheet.take_text()}")
+    body.add(byte_order_mark + row(transect_columns + rate_columns, crossing_columns))
     for (name, transect) in state.transects.all().to_list() {
       kept = kept_rates.get(state, name) else panic("the transect was just listed")
       start = transect_cells(name, kept)
       crossings = state.crossings_of(name)
-      if crossings.is_empty() { add_row(edit sheet, start, blanks(crossing_columns)) }
+      var rows = ""
+      if crossings.is_empty() { rows.add(row(start, blanks(crossing_columns))) }
       for (shoreline, crossing) in crossings {
-        add_row(edit sheet, start, crossing_view(transect.line, shoreline, crossing).cells())
+        rows.add(row(start, crossing_view(transect.line, shoreline, crossing).cells()))
       }
 
-      body.add(sheet.take_text())
+      body.add(rows)
     }
   })
 }

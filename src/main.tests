@@ -362,6 +362,65 @@ test "the sheet has every transect's crossings and rates, and blanks where there
   })
 }
 
+// The transect t1, which runs 90 m out to sea from x = 500.
+fn cast_t1() {
+  _ = put_baseline()
+  _ = put_line("t1", 500, 0, 500, 9000)
+}
+
+// Uploads a stretch of shore that crosses t1 at y.
+fn survey(name: Str, year: Int, y: Int, uncertainty_cm: Int = 100) {
+  expect upload(name, "{year}-06-01", shore(y, 0, 1000), uncertainty_cm).status() == 201
+}
+
+// Returns the end-point rate and the weighted one.
+fn both_rates(transect: Str) -> Text {
+  "{end_point_rate(transect)} {rates_of(transect).json_at("rates.weighted_cm_per_year")}"
+}
+
+test "an island doesn't make a still shore retreat, and is still listed" {
+  with_server(() => {
+    cast_t1()
+    survey("a", 2000, 5000)
+    survey("b", 2000, 100)
+    survey("c", 2020, 100)
+    survey("d", 2020, 5000)
+    expect both_rates("t1") == "0.00 0.00" and rates_of("t1").int_at("crossing_count") == 4
+    expect crossings("t1") == ["a 5000.00", "b 100.00", "c 100.00", "d 5000.00"]
+    expect exported()[1..] == [
+      "t1,4,2000-06-01,2020-06-01,0.00,0.00,a,2000-06-01,100,500.00,5000.00,5000.00",
+      "t1,4,2000-06-01,2020-06-01,0.00,0.00,b,2000-06-01,100,500.00,100.00,100.00",
+      "t1,4,2000-06-01,2020-06-01,0.00,0.00,c,2020-06-01,100,500.00,100.00,100.00",
+      "t1,4,2000-06-01,2020-06-01,0.00,0.00,d,2020-06-01,100,500.00,5000.00,5000.00",
+    ]
+  })
+}
+
+test "an island in one survey counts only if there's nothing nearer, however sure it is" {
+  with_server(() => {
+    cast_t1()
+    survey("b", 2000, 100)
+    survey("c", 2020, 100)
+    survey("d", 2020, 5000, 50)
+    expect both_rates("t1") == "0.00 0.00"
+    _ = anonymous().delete("/shorelines/c")
+    expect both_rates("t1") == "245.00 245.00"
+  })
+}
+
+test "of two shorelines at one place on one date, just the less uncertain counts" {
+  with_server(() => {
+    cast_t1()
+    survey("a", 2000, 4000)
+    survey("b", 2004, 3000, 200)
+    survey("c", 2004, 3000, 50)
+    survey("d", 2020, 3600)
+    expect both_rates("t1") == "-20.00 9.68"
+    _ = anonymous().delete("/shorelines/c")
+    expect both_rates("t1") == "-20.00 -14.10"
+  })
+}
+
 test "shorelines that are named for their month are marked as text in the sheet" {
   with_server(() => {
     _ = put_baseline()

@@ -743,3 +743,30 @@ test "the server agrees with a plain model" (initial: [Shore; 3], third: Cast, a
     }
   })
 }
+
+// Seven shores and three dates, so that most transects have several crossings on one.
+test "rates follow the model, whatever the shorelines' names and order" (shores: [Shore; 7]) {
+  set_time_limit(120s)
+  with_server(() => {
+    _ = put_baseline()
+    for x in 0..=4 { _ = put_line("t{x}", x * square, 0, 2 * square, 9 * square) }
+
+    var served = List<Text>()
+    for order in [shores[..], shores.reversed()[..]] {
+      for i, it in order {
+        _ = upload("s{i}", date_of(it.period), it.file(plainly), it.doubt)
+      }
+
+      served.push(
+        List
+          .filled_by(5, x => {
+            seen = Cast { from_x: x, to: (2, 9) }.crossings(shores.map(it => some(it)))
+            checked_rates(rates_of("t{x}"), seen)
+          })
+          .join("; ")
+      )
+    }
+
+    expect served[0] == served[1]
+  })
+}

@@ -96,13 +96,18 @@ pub fn Cast.crossings(self, shores: [Shore?]) -> List<Seen> {
 
 pub data ModelRates { earliest: Text, latest: Text, end_point: F64, weighted: F64 }
 
-// `seen` is in order of name.
+// For each date, the nearest crossing counts, and of those at one place the least uncertain.
 pub fn rates(seen: [Seen]) -> ModelRates? {
-  var first = try seen.first(), last = first, rise = 0.0, run = 0.0
-  for a in seen {
-    if a.period < first.period or (a.period == first.period and a.doubt < first.doubt) { first = a }
-    if a.period > last.period or (a.period == last.period and a.doubt < last.doubt) { last = a }
-    for b in seen {
+  var counted = List<Seen>()
+  for period in 0..=2 {
+    surveyed = seen.filter(it => it.period == period)
+    if surveyed.min_by(it => (it.distance, it.doubt)) is some(nearest) { counted.push(nearest) }
+  }
+
+  [first, .., last] = counted else return none
+  var rise = 0.0, run = 0.0
+  for a in counted {
+    for b in counted {
       years = F64(4 * (b.period - a.period))
       weight = years / F64(a.doubt * b.doubt).powi(2)
       rise += weight * (b.distance - a.distance)
@@ -110,7 +115,6 @@ pub fn rates(seen: [Seen]) -> ModelRates? {
     }
   }
 
-  if first.period == last.period { return none }
   ModelRates {
     earliest: date_of(first.period),
     latest: date_of(last.period),

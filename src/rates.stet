@@ -41,25 +41,18 @@ pub data Rates is Json {
   weighted_cm_per_year: Hundredths,
 }
 
-// Whether the end-point rate starts from `a` rather than `b`.
-pub spec fn is_better_start(a: Crossing, b: Crossing) -> Bool {
-  a.date < b.date or (a.date == b.date and a.uncertainty_cm < b.uncertainty_cm)
+// Whether `a` counts rather than `b`: they share a date, and it's nearer the transect's start, or
+// is at the very same place and less uncertain.
+pub spec fn outranks(a: Crossing, b: Crossing) -> Bool {
+  a.date == b.date
+    and geometry.is_no_later(a.at, b.at)
+    and if geometry.is_same_place(a.at, b.at) { a.uncertainty_cm < b.uncertainty_cm }
 }
 
-// Whether the end-point rate ends at `a` rather than `b`.
-pub spec fn is_better_end(a: Crossing, b: Crossing) -> Bool {
-  a.date > b.date or (a.date == b.date and a.uncertainty_cm < b.uncertainty_cm)
-}
-
-// Whether no crossing is better than this one, and it's the first of those that are as good.
-pub spec fn is_best(
-  crossings: [Crossing],
-  at: Int,
-  is_better: fn(Crossing, Crossing) -> Bool,
-) -> Bool {
-  0 <= at < crossings.size and every i, other in crossings {
-    if i < at { is_better(crossings[at], other) } else { not is_better(other, crossings[at]) }
-  }
+// Whether this is one of the crossings, and the one that counts for its date.
+pub spec fn Crossing.counts_among(self, crossings: [Crossing]) -> Bool {
+  (any other in crossings { are_alike(other, self) })
+    and every other in crossings { not outranks(other, self) }
 }
 
 // Whether `rate` is, to a thousandth, the centimetres from one crossing to the other for each year
@@ -81,11 +74,12 @@ pub spec fn Rates.runs_between(self, line: Line, first: Crossing, last: Crossing
   }
 }
 
+// Whether the end-point rate runs between the crossings that count on the two dates.
 pub spec fn Rates.has_end_points(self, line: Line, crossings: [Crossing]) -> Bool {
-  any i, first in crossings {
-    any j, last in crossings {
-      is_best(crossings, i, is_better_start)
-        and is_best(crossings, j, is_better_end)
+  any first: Crossing {
+    any last: Crossing {
+      first.counts_among(crossings)
+        and last.counts_among(crossings)
         and @runs_between(line, first, last)
     }
   }
@@ -113,6 +107,20 @@ pub fn rates_of(line: Line, crossings: [Crossing]) -> Rates? {
     end_point_cm_per_year: rounded(end_point_rate(line, first, last)),
     weighted_cm_per_year: weighted_rate(line, crossings, first.date),
   }
+}
+
+// Whether each of `others` is among the crossings, or is outranked by one of them.
+pub spec fn covers(crossings: [Crossing], others: [Crossing]) -> Bool {
+  every other in others {
+    any crossing in crossings { are_alike(crossing, other) or outranks(crossing, other) }
+  }
+}
+
+// Neither rate depends on the crossings' order, on how their places are written, or on one that's
+// outranked.
+pub proof fn only_what_counts_matters(line: Line, one: [Crossing], other: [Crossing]) {
+  require covers(one, other), covers(other, one)
+  claim rates_of(line, one) == rates_of(line, other)
 }
 
 fn end_point_rate(line: Line, first: Crossing, last: Crossing) -> F64 {

@@ -39,15 +39,37 @@ test "the regression trusts the surer shorelines, and the end-point rate ignores
   ]) == "31.25 45.83"
 }
 
-test "of crossings on one date, the end-point rate takes the least uncertain, and then the first" {
+test "of crossings on one date, the nearest counts, and of those the least uncertain" {
   expect both([
-    crossing("2000-01-01", 0, 101),
-    crossing("2000-01-01", 100),
-    crossing("2000-01-01", 200),
-    crossing("2004-01-01", 9000, 101),
-    crossing("2004-01-01", 500),
-    crossing("2004-01-01", 700),
-  ]).starts_with("100.00 ")
+    crossing("2008-01-01", 9000, 1),
+    crossing("2000-01-01", 200, 1),
+    crossing("2000-01-01", 150, 101),
+    crossing("2000-01-01", 150),
+    crossing("2004-01-01", 450),
+    crossing("2004-01-01", 450),
+    crossing("2008-01-01", 400, 200),
+  ]) == "31.25 45.83"
+}
+
+test "a crossing that's nearer by too little for a float to see still counts" {
+  (date, whole) = (Date { year: 2004, month: 1, day: 1 }, 200_000_000_000_000_000)
+  near = Crossing { date, uncertainty_cm: 200, at: Fraction { part: whole / 10, whole } }
+  far = Crossing { date, uncertainty_cm: 50, at: Fraction { part: whole / 10 + 1, whole } }
+  ends = [crossing("2000-01-01", 2000), crossing("2020-01-01", 1600)]
+  expect near.distance(line) == far.distance(line)
+  expect both(ends + [far, near]) == "-20.00 -14.10"
+  expect both(ends + [far]) == "-20.00 9.68"
+}
+
+// A centimetre in eight years is just between two hundredths, so a float's last bit decides it.
+test "a rate doesn't depend on which of two shorelines at one place comes first" {
+  for distance in 1000..1100 {
+    (before, short) = (crossing("2000-01-01", distance - 1), crossing("2008-01-01", distance))
+    scale = 10_000_000_000_001
+    long = Crossing { ..short, at: Fraction { part: distance * scale, whole: 10_000 * scale } }
+    expect both([before, long, short]) == both([before, short, long])
+    expect both([before, long]) == both([before, short])
+  }
 }
 
 test "the fastest rate there can be is reported" {
@@ -111,16 +133,37 @@ fn exact_weighted_rate(samples: [Sample]) -> Int? {
   (try rise.mul_int(36_525).div_rounded(run, :half_even)).to_int()
 }
 
-test "the weighted rate agrees with exact arithmetic, to within its last digit" (samples: Samples) {
+// Compares the weighted rate with that of just the samples that count.
+fn expect_exact_weighted_rate(samples: [Sample]) {
+  var counted = List<Sample>()
+  for sample in samples.sorted_by(it => (it.distance, it.uncertainty)) {
+    if not counted.any(it => it.date == sample.date) { counted.push(sample) }
+  }
+
   crossings = samples.map(it => Crossing {
     date: it.date,
     uncertainty_cm: it.uncertainty,
     at: Fraction { part: it.distance, whole: 10_000 },
   })
 
-  match (rates_of(line, crossings), exact_weighted_rate(samples)) {
+  match (rates_of(line, crossings), exact_weighted_rate(counted)) {
     // A float may land on the other side of a half.
     (some(rates), some(exact)) => expect (rates.weighted_cm_per_year.units - exact).abs() <= 1
     (rates, exact) => expect rates is none and exact is none
   }
+}
+
+test "the weighted rate agrees with exact arithmetic, to within its last digit" (samples: Samples) {
+  expect_exact_weighted_rate(samples)
+}
+
+type Few = Int where 1 <= it <= 4
+type Sightings = List<(Few, Few, Few)> where it.size <= 12
+
+test "the weighted rate is right where many share a date or a place" (sightings: Sightings) {
+  expect_exact_weighted_rate(sightings.map(((year, place, doubt)) => Sample {
+    date: Date { year: 2000 + year * year, month: 6, day: 1 },
+    distance: 1000 * place,
+    uncertainty: 50 * doubt,
+  }))
 }

@@ -1,18 +1,10 @@
 // What a transect's rates have to be, in terms of the saved crossings.
 part of state
 
-// Whether no saved crossing of the transect is better than this shoreline's, and it's the first by
-// name of those that are as good.
-spec fn State.is_best(
-  self,
-  transect: Text,
-  shoreline: Text,
-  is_better: fn(Crossing, Crossing) -> Bool,
-) -> Bool {
-  @crossings.row((transect, shoreline)) is some(best) and every name: Text {
-    if @crossings.row((transect, name)) is some(other) {
-      if name < shoreline { is_better(best, other) } else { not is_better(other, best) }
-    }
+// Whether this is one of the transect's saved crossings, and the one that counts for its date.
+spec fn State.counts(self, transect: Text, crossing: Crossing) -> Bool {
+  (any name: Text { are_alike(@crossings.row((transect, name)), crossing) }) and every name: Text {
+    if @crossings.row((transect, name)) is some(other) { not rates.outranks(other, crossing) }
   }
 }
 
@@ -35,26 +27,19 @@ pub spec fn State.has_rates(self, name: Text, count: Int, found: Rates?) -> Bool
     and if found is some(it) { @has_end_points(name, transect.line, it) }
 }
 
+// Whether the end-point rate runs between the crossings that count on the earliest and the latest
+// dates.
 spec fn State.has_end_points(self, transect: Text, line: Line, found: Rates) -> Bool {
-  any earliest: Text {
-    any latest: Text { @are_end_points(transect, line, found, earliest, latest) }
-  }
-}
-
-// Whether the end-point rate runs between these two shorelines, and they're the ones to take.
-spec fn State.are_end_points(
-  self,
-  transect: Text,
-  line: Line,
-  found: Rates,
-  earliest: Text,
-  latest: Text,
-) -> Bool {
-  @is_best(transect, earliest, rates.is_better_start)
-    and @is_best(transect, latest, rates.is_better_end)
-    and @crossings.row((transect, earliest)) is some(first)
-    and @crossings.row((transect, latest)) is some(last)
-    and found.runs_between(line, first, last)
+  (every name: Text {
+    if @crossings.row((transect, name)) is some(it) { found.earliest <= it.date <= found.latest }
+  })
+    and any first: Crossing {
+      any last: Crossing {
+        @counts(transect, first)
+          and @counts(transect, last)
+          and found.runs_between(line, first, last)
+      }
+    }
 }
 
 // Whether the list has the transect's saved crossings under their shorelines' names, and no others.
@@ -74,24 +59,6 @@ spec fn is_in_order(listed: [(Text, Crossing)]) -> Bool {
   }
 }
 
-proof fn best_listed_is_best_saved(
-  state: State,
-  transect: Text,
-  listed: [(Text, Crossing)],
-  crossings: [Crossing],
-  at: Int,
-) {
-  require state.lists_crossings(transect, listed), is_in_order(listed)
-  require crossings == listed.map(((_, crossing)) => crossing), 0 <= at < listed.size
-  claim if rates.is_best(crossings, at, rates.is_better_start) {
-    state.is_best(transect, listed[at].0, rates.is_better_start)
-  }
-
-  claim if rates.is_best(crossings, at, rates.is_better_end) {
-    state.is_best(transect, listed[at].0, rates.is_better_end)
-  }
-}
-
 proof fn listed_rates_are_saved_rates(
   state: State,
   name: Text,
@@ -100,24 +67,49 @@ proof fn listed_rates_are_saved_rates(
   crossings: [Crossing],
   found: Rates?,
 ) {
-  require state.lists_crossings(name, listed), is_in_order(listed)
+  require state.lists_crossings(name, listed)
   require crossings == listed.map(((_, crossing)) => crossing)
-  require if found is some(it) { it.has_end_points(line, crossings) }
+  require if found is some(it) {
+    it.has_end_points(line, crossings)
+      and every crossing in crossings { it.earliest <= crossing.date <= it.latest }
+  }
+
   claim if found is some(it) { state.has_end_points(name, line, it) }
 
-  if found is some(it) {
-    prove every i, first in crossings {
-      every j, last in crossings {
-        if rates.is_best(crossings, i, rates.is_better_start)
-            and rates.is_best(crossings, j, rates.is_better_end)
-            and it.runs_between(line, first, last) {
-          state.are_end_points(name, line, it, listed[i].0, listed[j].0)
-        }
+  prove every it: Crossing {
+    if it.counts_among(crossings) { state.counts(name, it) }
+  }
+}
+
+// Whether each crossing that `other` has for the transect is here too, under any shoreline's name,
+// or is outranked by one that is.
+spec fn State.covers(self, other: State, transect: Text) -> Bool {
+  every their_name: Text {
+    if other.crossings.row((transect, their_name)) is some(theirs) {
+      any name: Text {
+        @crossings.row((transect, name)) is some(ours)
+          and (are_alike(ours, theirs) or rates.outranks(ours, theirs))
       }
-    } by {
-      best_listed_is_best_saved(state, name, listed, crossings, i)
-      best_listed_is_best_saved(state, name, listed, crossings, j)
     }
+  }
+}
+
+// No rate depends on what the shorelines are called, on how they came to be saved, or on a crossing
+// that's farther out than another of its date.
+pub proof fn same_shore_has_same_rates(one: State, other: State, transect: Text) {
+  require one.transects.row(transect) is some(cast)
+    and other.transects.row(transect)?.line == cast.line
+  require one.covers(other, transect), other.covers(one, transect)
+  claim if one.work_out_rates(transect) returns ours {
+    if other.work_out_rates(transect) returns theirs { ours.1 == theirs.1 }
+  }
+
+  if one.transects.row(transect) is some(cast) {
+    rates.only_what_counts_matters(
+      cast.line,
+      one.crossings_of(transect).map(((_, crossing)) => crossing),
+      other.crossings_of(transect).map(((_, crossing)) => crossing),
+    )
   }
 }
 

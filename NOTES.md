@@ -2,7 +2,7 @@
 
 ## Open questions about the spec
 - **Which crossing counts if one shoreline meets a transect several times,** as around a spit? The one nearest the baseline is recorded, and the others aren't.
-- **What if crossings share a date?** If all of a transect's do, no time has passed, so it has no rate. If several are the earliest or the latest, the end-point rate takes the least uncertain, and of those the first by shoreline name. The regression uses them all. So names can decide a rate: if each survey has an island and the mainland as separate shorelines, it may run from the island to the mainland, and show a retreat where nothing moved. Should it take the one nearest the baseline instead, as it does within one trace?
+- **What if all of a transect's crossings share a date?** No time has passed, so it has no rate.
 - **Should a blank line in a trace be refused?** It's skipped, so two stretches with a blank line between them are joined, and a transect through the gap gets a crossing where there's no shore.
 - **Should a late upload be able to undo a correction?** The last write wins. An upload ignores `If-Match` and, unlike the other writes, an `idempotency-key`, so a retry replaces any correction or removal that was made since the first try.
 - **How much memory may it need?** The quotas allow more data than a small machine holds, and once memory is full a large shoreline may not be removable until the limit is raised (README.md). Lower quotas, or keeping traces and crossings on disk, would avoid that.
@@ -12,13 +12,15 @@
 
 ## Rules that must always hold
 1. A crossing is recorded only at a point that lies exactly on both the shoreline and the transect, and no shoreline that meets a transect is missed.
-2. The end-point rate uses exactly the earliest and the latest dated crossings.
+2. The end-point rate uses exactly the crossings that count on the earliest and the latest dates.
 3. A transect with fewer than two crossings gets no rate at all, never a rate of zero.
 4. Changing a shoreline leaves the kept rates of every transect it doesn't cross untouched.
 5. Nobody is served a rate from before a change to that transect's crossings.
 6. The baseline doesn't move while a transect is cast from it.
 7. A shoreline is saved whole, with its file and its crossings, or not at all.
 8. Superseded rates don't pile up in memory, and never push out rates that are still current.
+9. No rate depends on what the shorelines are called, or on the order in which they were uploaded.
+10. A crossing that's farther out than another of the same date has no effect on either rate.
 
 ## Other rules
 - Touching counts as crossing. Where a shoreline runs along a transect, the crossing is where the overlap begins.

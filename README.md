@@ -34,6 +34,8 @@ Both of t1's rates are -20.00 cm a year.
 | `GET /rates.csv` | A sheet with a row for each crossing, beside its transect's rates. |
 | `GET /healthz` | Says that the service is up. |
 
+Both rates use one crossing for each date: the one nearest the transect's start, decided exactly, and of those at that very place the least uncertain. The list of crossings, the sheet and `crossing_count` include the others too.
+
 The regression is the least-squares slope of distance against time, with weights of 1 / uncertainty². A year is 365.25 days. NOTES.md has the limits, and what was decided where the spec is silent.
 
 ## What's proved
@@ -43,9 +45,10 @@ The regression is the least-squares slope of distance against time, with weights
 - A transect never moves, and the baseline doesn't change while there's a transect.
 
 **Rates**
-- A transect's rates are worked out from all of its saved crossings, each once, and from no other transect's.
-- There's a rate if and only if those have at least two dates, so never with fewer than two crossings.
-- The end-point rate runs from the earliest crossing to the latest. Among those on one date it takes the least uncertain, and then the first by name.
+- A transect's rates are worked out from its saved crossings, and from no other transect's. Just one is picked for each date: the nearest, and of those at that place the least uncertain.
+- Neither rate depends on the shorelines' names, on the order in which they came, or on any crossing that doesn't count.
+- There's a rate if and only if the crossings have at least two dates, so never with fewer than two crossings.
+- The end-point rate runs from the crossing that counts on the earliest date to the one that counts on the latest.
 - Before it's rounded, that rate is within 0.001 cm a year of a separately written floating-point formula, and its sign never contradicts the two distances.
 
 **Kept rates**
@@ -58,7 +61,7 @@ The baseline rule, and that changed crossings get a new revision, are also check
 **Where the proofs stop.** They cover calls that return, and take the libraries' word for what the store's tables and a lock do. They end at the values that a handler passes in and gets back, so they don't cover reading a request or writing a reply. That no stale rate is served follows from the three points on kept rates, given that a request reads the store's latest data and that kept rates end with the process. That last step is only tested.
 
 ## What's only tested
-- The regression's arithmetic, the rounding of both rates, and how near they come to exact arithmetic.
+- That the regression uses every date, its arithmetic, the rounding of both rates, and how near they come to exact arithmetic.
 - What the replies and the sheet say, including each crossing's position. A plain model is compared with the crossings, the rates and the sheet, and with whether rates were kept, after each of a series of random changes. It has slanting transects, traces of thousands of points, and crashes.
 - Which names get a ' in the sheet. No real spreadsheet is tried.
 - Reading trace files, that a transect starts on the baseline, that a valid baseline or transect is accepted, and that adding or removing a transect leaves the other transects and the shorelines alone.

@@ -57,6 +57,31 @@ pub fn Fraction.is_at(self, other: Fraction) -> Bool {
   i128(@part) * other.whole == i128(other.part) * @whole
 }
 
+pub fn Fraction.is_before(self, other: Fraction) -> Bool {
+  i128(@part) * other.whole < i128(other.part) * @whole
+}
+
+pub spec fn Fraction.is_in_lowest_terms(self) -> Bool {
+  every d: Int {
+    if d > 1 { @part % d != 0 or @whole % d != 0 }
+  }
+}
+
+pub fn Fraction.in_lowest_terms(self) -> Fraction {
+  claim is_same_place(result, self) and result.is_in_lowest_terms()
+
+  divisor = @part.gcd(@whole)
+  lowest = Fraction { part: @part / divisor, whole: @whole / divisor }
+  prove is_multiple(self, lowest, divisor)
+  prove every d: Int {
+    if d > 1 { lowest.part % d != 0 or lowest.whole % d != 0 }
+  } by {
+    factors_multiply(self, lowest, divisor, d)
+  }
+
+  lowest
+}
+
 pub fn Fraction.to_float(self) -> F64 {
   claim 0.0 <= result <= 1.001
 
@@ -86,7 +111,7 @@ pub fn earlier(one: Fraction?, other: Fraction?) -> Fraction? {
 
   b = other else return one
   a = one else return other
-  if i128(b.part) * a.whole < i128(a.part) * b.whole { b } else { a }
+  if b.is_before(a) { b } else { a }
 }
 
 // Whether the line's point at this fraction lies on the segment from a to b: it's in line with

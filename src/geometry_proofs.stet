@@ -145,3 +145,54 @@ proof fn is_in_ranges(line: Line, bounds: Bounds, point: Point) {
   is_in_range(bounds, line.start, -line.dy(), line.dx(), point)
   is_in_range(bounds, line.start, line.dx(), line.dy(), point)
 }
+
+spec fn is_multiple(a: Fraction, root: Fraction, times: Int) -> Bool {
+  times > 0 and a.part == root.part * times and a.whole == root.whole * times
+}
+
+proof fn multiple_divides(n: Int, factor: Int, times: Int) {
+  require n == factor * times, factor >= 0, times > 0
+  claim n % times == 0
+}
+
+proof fn factors_multiply(a: Fraction, root: Fraction, times: Int, d: Int) {
+  require is_multiple(a, root, times)
+  claim if d > 1 and root.part % d == 0 and root.whole % d == 0 {
+    a.part % (times * d) == 0 and a.whole % (times * d) == 0 and times % (times * d) != 0
+  }
+
+  if d > 1 and root.part % d == 0 and root.whole % d == 0 {
+    multiple_divides(a.part, root.part / d, times * d)
+    multiple_divides(a.whole, root.whole / d, times * d)
+  }
+}
+
+spec data Root { at: Fraction, of_a: Int, of_b: Int }
+
+// Euclid's algorithm. Two ways of writing one place are both multiples of a third.
+spec fn common_root(a: Fraction, b: Fraction) -> Root {
+  require is_same_place(a, b)
+  claim is_multiple(a, result.at, result.of_a) and is_multiple(b, result.at, result.of_b)
+  decreases a.whole + b.whole
+
+  if a.whole == b.whole { return Root { at: a, of_a: 1, of_b: 1 } }
+  if a.whole > b.whole {
+    root = common_root(Fraction { part: a.part - b.part, whole: a.whole - b.whole }, b)
+    Root { ..root, of_a: root.of_a + root.of_b }
+  } else {
+    root = common_root(a, Fraction { part: b.part - a.part, whole: b.whole - a.whole })
+    Root { ..root, of_b: root.of_a + root.of_b }
+  }
+}
+
+pub proof fn lowest_terms_are_unique(a: Fraction, b: Fraction) {
+  claim if is_same_place(a, b) and a.is_in_lowest_terms() and b.is_in_lowest_terms() { a == b }
+
+  if is_same_place(a, b) {
+    spec found = common_root(a, b)
+    multiple_divides(a.part, found.at.part, found.of_a)
+    multiple_divides(a.whole, found.at.whole, found.of_a)
+    multiple_divides(b.part, found.at.part, found.of_b)
+    multiple_divides(b.whole, found.at.whole, found.of_b)
+  }
+}

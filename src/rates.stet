@@ -1,6 +1,8 @@
 // How fast the shore moves along a transect. Whether and where a shoreline crosses is decided
 // exactly, but a transect's length is seldom whole, so distances and rates are worked out in
 // floats.
+part rates_proofs
+
 import json { Json }
 import time { Date }
 import ./geometry { Fraction, Line }
@@ -98,29 +100,54 @@ pub fn rates_of(line: Line, crossings: [Crossing]) -> Rates? {
 
   claim if result is some(rates) { rates.has_end_points(line, crossings) }
 
-  first = try crossings.min_by(it => (it.date.day_number(), it.uncertainty_cm))
-  last = try crossings.min_by(it => (-it.date.day_number(), it.uncertainty_cm))
-  if first.date == last.date { return none }
-  Rates {
+  counted = one_for_each_date(crossings)
+  [first, .., last] = counted else return none
+  found = Rates {
     earliest: first.date,
     latest: last.date,
     end_point_cm_per_year: rounded(end_point_rate(line, first, last)),
-    weighted_cm_per_year: weighted_rate(line, crossings, first.date),
+    weighted_cm_per_year: weighted_rate(line, counted, first.date),
   }
+
+  prove first.counts_among(crossings) and last.counts_among(crossings)
+  prove found.runs_between(line, first, last)
+  found
 }
 
-// Whether each of `others` is among the crossings, or is outranked by one of them.
-pub spec fn covers(crossings: [Crossing], others: [Crossing]) -> Bool {
-  every other in others {
-    any crossing in crossings { are_alike(crossing, other) or outranks(crossing, other) }
+// Returns the crossings that count, by date. Their places are in lowest terms, since two ways of
+// writing one place can give different floats.
+fn one_for_each_date(crossings: [Crossing]) -> List<Crossing> {
+  claim result.strictly_sorted((a, b) => a.date < b.date)
+  claim every it in result { it.counts_among(crossings) and it.at.is_in_lowest_terms() }
+  claim every crossing in crossings {
+    any it in result { it.date == crossing.date }
   }
+
+  var ranked = copy crossings
+  ranked.sort_with(is_ranked_before)
+  prove every j in 0..ranked.size {
+    every i in 0..j {
+      ranked[i].date <= ranked[j].date and not outranks(ranked[j], ranked[i])
+    }
+  }
+
+  proof first_of_each_date_counts(ranked)
+  ranked.dedup_by(it => it.date)
+  prove every it in ranked { it.counts_among(crossings) }
+  counted = ranked.map(it => Crossing { ..it, at: it.at.in_lowest_terms() })
+  prove every i in 0..ranked.size { counted[i].counts_among(crossings) } by {
+    alike_counts_too(ranked[i], counted[i], crossings)
+  }
+
+  counted
 }
 
-// Neither rate depends on the crossings' order, on how their places are written, or on one that's
-// outranked.
-pub proof fn only_what_counts_matters(line: Line, one: [Crossing], other: [Crossing]) {
-  require covers(one, other), covers(other, one)
-  claim rates_of(line, one) == rates_of(line, other)
+// By date, with the one that counts first.
+fn is_ranked_before(a: Crossing, b: Crossing) -> Bool {
+  claim result == (a.date < b.date or outranks(a, b))
+
+  if a.date != b.date { return a.date < b.date }
+  if a.at.is_at(b.at) { a.uncertainty_cm < b.uncertainty_cm } else { a.at.is_before(b.at) }
 }
 
 fn end_point_rate(line: Line, first: Crossing, last: Crossing) -> F64 {

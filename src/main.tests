@@ -421,6 +421,37 @@ test "of two shorelines at one place on one date, just the less uncertain counts
   })
 }
 
+test "a file with an empty line between two stretches is refused, and replaces nothing" {
+  line_end = each("\n", "\r\n")
+  with_server(() => {
+    cast_t1()
+    survey("a", 2000, 4000)
+    kept = rates_of("t1").body
+    wait(1m)
+
+    file = "x,y\n0,4000\n400,4000\n\n600,6000\n1000,6000\n".replace("\n", line_end)
+    for name in ["a", "b"] {
+      refusal = upload(name, "2000-06-01", file)
+      expect refusal.status() == 400 and refusal.contains("line 4 ")
+      expect refusal.contains("upload separate stretches as separate shorelines")
+    }
+
+    expect crossings("t1") == ["a 4000.00"] and rates_of("t1").body == kept
+    expect anonymous().get("/shorelines/a/trace").body == shore(4000, 0, 1000)
+    expect anonymous().get("/shorelines/b").status() == 404
+  })
+}
+
+test "empty lines before the first point, after the last or in a quoted cell are harmless" {
+  with_server(() => {
+    cast_t1()
+    expect upload("a", "2000-06-01", "x,y\n\n0,4000\n1000,4000\n\n\n").status() == 201
+    noted = "x,y,note\n0,4000,\"one\n\ntwo\"\n1000,4000,\n"
+    expect upload("b", "2000-06-01", noted).status() == 201
+    expect crossings("t1") == ["a 4000.00", "b 4000.00"]
+  })
+}
+
 test "shorelines that are named for their month are marked as text in the sheet" {
   with_server(() => {
     _ = put_baseline()

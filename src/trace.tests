@@ -48,3 +48,31 @@ test "a file that isn't a trace is refused" {
 
   expect parse(file) fails error.Error { status: 400, .. }
 }
+
+type Few = Int where 0 <= it <= 2
+
+// A row of a file, and the empty lines after it. Its quoted note has `breaks` line breaks.
+data Row { breaks: Few, empty_lines: Few, is_crlf: Bool }
+type Rows = List<Row> where 3 <= it.size <= 6
+
+// The first row is the header.
+test "a file is read whole unless an empty line parts two points" (rows: Rows, leading: Few) {
+  var file = each("", "\u{feff}") + "\n".repeat(leading)
+  var points = List<Point>(), gaps = List<Int>()
+  for i, row in rows {
+    line_end = if row.is_crlf { "\r\n" } else { "\n" }
+    if i > 0 { points.push(point(i, -i)) }
+    file.add(if i == 0 { "x,y" } else { "{i},{-i}" })
+    file.add(",\"{line_end.repeat(row.breaks)}\"{line_end}")
+    if row.empty_lines > 0 and 0 < i < rows.size - 1 { gaps.push(file.count("\n") + 1) }
+    file.add(line_end.repeat(row.empty_lines))
+  }
+
+  read = parse(file) catch refusal {
+    expect refusal.status == 400
+    expect gaps.first() is some(gap) and refusal.public_message().starts_with("line {gap} is empty")
+    return
+  }
+
+  expect gaps.is_empty() and read.points == points
+}

@@ -3,7 +3,6 @@
 ## Open questions about the spec
 - **Which crossing counts if one shoreline meets a transect several times,** as around a spit? The one nearest the baseline is recorded, and the others aren't.
 - **What if all of a transect's crossings share a date?** No time has passed, so it has no rate.
-- **Should a blank line in a trace be refused?** It's skipped, so two stretches with a blank line between them are joined, and a transect through the gap gets a crossing where there's no shore.
 - **Should a late upload be able to undo a correction?** The last write wins. An upload ignores `If-Match` and, unlike the other writes, an `idempotency-key`, so a retry replaces any correction or removal that was made since the first try.
 - **How much memory may it need?** The quotas allow more data than a small machine holds, and once memory is full a large shoreline may not be removable until the limit is raised (README.md). Lower quotas, or keeping traces and crossings on disk, would avoid that.
 - **Must kept rates outlast a restart?** Crossings are saved, but rates are kept in memory. After a restart they're worked out again from the same crossings, and come out the same.
@@ -24,7 +23,7 @@
 
 ## Other rules
 - Touching counts as crossing. Where a shoreline runs along a transect, the crossing is where the overlap begins.
-- A trace is one unbroken line, and empty lines in its file don't break it. Upload separate stretches as separate shorelines, which may share a date.
+- A trace is one unbroken line, so upload separate stretches as separate shorelines, which may share a date. A file with an empty line between its first point and its last gets 400, which names the first such line. Empty lines before or after those, or in a quoted cell, are harmless. A shoreline that's already saved with such a line stays joined across it until it's replaced.
 - Other columns in a trace's file are ignored, but all of it has to be valid CSV in UTF-8. It's refused if two columns have one name, or a row has the wrong number of cells, as a line of spaces does.
 - A download of a trace that's being replaced can get 503. Try it again.
 - A transect starts within 1 cm of the baseline in x and in y, since a slanting baseline passes through few whole points. It needn't be at a right angle.

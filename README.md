@@ -24,7 +24,7 @@ Both of t1's rates are -20.00 cm a year.
 |-|-|
 | `PUT`, `GET /baseline` | The baseline's `points`. It can't change while there's a transect. |
 | `PUT`, `GET`, `DELETE /transects/:name` | A transect's `start`, on the baseline, and its `end`. |
-| `PUT /shorelines/:name?date=&uncertainty_cm=` | Adds a shoreline, or corrects it by replacing it. The body is CSV with columns `x` and `y`. |
+| `PUT /shorelines/:name?date=&uncertainty_cm=` | Adds a shoreline, or corrects it by replacing it. The body is CSV with columns `x` and `y`, and no empty line between two points. |
 | `PATCH /shorelines/:name` | Corrects its `date`, its `uncertainty_cm` or both. |
 | `GET`, `DELETE /shorelines/:name` | Shows or removes it. |
 | `GET /shorelines/:name/trace` | Its file, as it was uploaded. |
@@ -64,7 +64,7 @@ The baseline rule, and that changed crossings get a new revision, are also check
 - That the regression uses every date, its arithmetic, the rounding of both rates, and how near they come to exact arithmetic.
 - What the replies and the sheet say, including each crossing's position. A plain model is compared with the crossings, the rates and the sheet, and with whether rates were kept, after each of a series of random changes. It has slanting transects, traces of thousands of points, and crashes.
 - Which names get a ' in the sheet. No real spreadsheet is tried.
-- Reading trace files, that a transect starts on the baseline, that a valid baseline or transect is accepted, and that adding or removing a transect leaves the other transects and the shorelines alone.
+- Reading trace files and refusing one with a gap, that a transect starts on the baseline, that a valid baseline or transect is accepted, and that adding or removing a transect leaves the other transects and the shorelines alone.
 - That a shoreline's file, crossings and rates change together or not at all through crashes and disk faults, and that callers can act at once.
 - The largest inputs, by test/largest.py and, with ten million crossings, slow/full.sh.
 

@@ -32,7 +32,8 @@ pub fn Trace.new(take points: List<Point>) -> Trace {
   Trace { points, runs }
 }
 
-// Reads a CSV file that has the columns x and y, and a row for each point in order.
+// Reads a CSV file that has the columns x and y, and a row for each point in order, with no empty
+// line between two of them.
 pub fn parse(file: [u8]) -> Trace {
   text = file.utf8() else fail error.bad_request("a trace is CSV, in UTF-8")
   points = read_points(text) catch failure {
@@ -49,7 +50,18 @@ pub fn parse(file: [u8]) -> Trace {
 
 fn read_points(text: Str) -> List<Point> {
   var reader = csv.named_reader(text, ',', max_cells: max_columns), points = List<Point>()
+  var previous_row = 0
   while reader.next() {
+    // The reader skips empty lines, but counts each as a row.
+    skipped = reader.row_number - previous_row - 1
+    if skipped > 0 and not points.is_empty() {
+      gap = reader.line - skipped
+      fail error.bad_request(
+        "line {gap} is empty: upload separate stretches as separate shorelines"
+      )
+    }
+
+    previous_row = reader.row_number
     if points.size == max_points { fail error.new(413, "a trace has at most 100,000 points") }
     points.push(reader.decode<Point>())
   }

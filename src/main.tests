@@ -4,7 +4,7 @@ import json
 import tasks
 import time
 import server/scenarios {
-  Reply, anonymous, count_files_containing, kill, move_clock, power_loss, start, wait,
+  Reply, TestClient, anonymous, count_files_containing, kill, move_clock, power_loss, start, wait,
 }
 import ./model { Cast, Detail, Doubt, Drawing, Seen, Shore, Slot, date_of, square }
 
@@ -112,8 +112,14 @@ test "when one caller moves the baseline as another casts from it, only one succ
   })
 }
 
-fn upload(name: Str, date: Str, file: Str, uncertainty_cm: Int = 100) -> Reply {
-  anonymous().put("/shorelines/{name}?date={date}&uncertainty_cm={uncertainty_cm}", file, :text)
+fn upload(
+  name: Str,
+  date: Str,
+  file: Str,
+  uncertainty_cm: Int = 100,
+  by: TestClient = anonymous(),
+) -> Reply {
+  by.put("/shorelines/{name}?date={date}&uncertainty_cm={uncertainty_cm}", file, :text)
 }
 
 // The file for a straight shore that's y from the baseline.
@@ -599,6 +605,53 @@ test "whatever fails, a shoreline's file, crossings and rates change together or
     power_loss()
     start([])
     expect served_about_s() == after
+  })
+}
+
+fn with_key(key: Str) -> TestClient { anonymous().with_header("idempotency-key", key) }
+
+fn saved_date(name: Str) -> Text { anonymous().get("/shorelines/{name}").text_at("date") }
+
+fn upload_with_key() -> Reply {
+  upload("a", "2000-06-01", shore(4000, 0, 1000), by: with_key("k"))
+}
+
+fn expect_repeat_of(first: Reply, repeat: Reply) {
+  expect repeat.status() == first.status() and repeat.body == first.body
+}
+
+test "a retried upload undoes neither a correction nor a removal" {
+  with_server(() => {
+    cast_t1()
+    first = upload_with_key()
+    expect first.status() == 201
+    expect correct("a", `{"date":"2001-06-01"}`).status() == 200
+    expect_repeat_of(first, upload_with_key())
+    expect saved_date("a") == "2001-06-01"
+
+    kill()
+    start([])
+    expect_repeat_of(first, upload_with_key())
+    expect saved_date("a") == "2001-06-01"
+
+    expect anonymous().delete("/shorelines/a").status() == 204
+    expect_repeat_of(first, upload_with_key())
+    expect anonymous().get("/shorelines/a").status() == 404
+  })
+}
+
+test "another upload is refused under a used key, and wins without one" {
+  with_server(() => {
+    cast_t1()
+    file = shore(4000, 0, 1000)
+    expect upload_with_key().status() == 201
+    expect upload("a", "2010-06-01", file, by: with_key("k")).status() == 409
+    expect saved_date("a") == "2000-06-01"
+    expect upload("a", "2010-06-01", file).status() == 200
+    expect saved_date("a") == "2010-06-01"
+
+    stale = anonymous().with_header("if-match", `"stale"`)
+    expect upload("a", "2011-06-01", file, by: stale).status() == 200
   })
 }
 

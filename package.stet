@@ -7,3 +7,5 @@ limits src/main.stet
   // `including` lets an operator link a subfolder to another disk, which they name in MORE_DATA.
   may edit ($DATA or data) including $MORE_DATA
   nobody may use saved_state.Tx.skip_proof
+  // These save a change without looking at its idempotency key, so a retry would be done again.
+  nobody may use attachments.create, attachments.create_many, saved_state.Database.change

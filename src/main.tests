@@ -4,7 +4,8 @@ import json
 import tasks
 import time
 import server/scenarios {
-  Reply, TestClient, anonymous, count_files_containing, kill, move_clock, power_loss, start, wait,
+  Reply, TestClient, anonymous, count_files_containing, kill, move_clock, power_loss,
+  set_disk_fault, start, wait,
 }
 import ./model { Cast, Detail, Doubt, Drawing, Seen, Shore, Slot, date_of, square }
 
@@ -652,6 +653,129 @@ test "another upload is refused under a used key, and wins without one" {
 
     stale = anonymous().with_header("if-match", `"stale"`)
     expect upload("a", "2011-06-01", file, by: stale).status() == 200
+  })
+}
+
+// Every route that saves something, and for an upload, every part that it may differ in.
+type Write =
+  | add
+  | replace
+  | replace_with_other_date
+  | replace_with_other_uncertainty
+  | replace_with_other_file
+  | redate
+  | remove
+  | cast
+  | uncast
+  | set_baseline
+
+fn Write.send(self, by: TestClient) -> Reply {
+  match self {
+    :add => upload("s", "2008-01-01", shore(900), by: by)
+    :replace => upload("new", "2008-01-01", shore(900), by: by)
+    :replace_with_other_date => upload("new", "2008-01-02", shore(900), by: by)
+    :replace_with_other_uncertainty => upload("new", "2008-01-01", shore(900), 101, by)
+    :replace_with_other_file => upload("new", "2008-01-01", shore(901), by: by)
+    :redate => by.patch("/shorelines/new", `{"date":"2016-01-01"}`)
+    :remove => by.delete("/shorelines/new")
+    :cast => by.put("/transects/middle", `{"start":{"x":5,"y":0},"end":{"x":5,"y":1000}}`)
+    :uncast => by.delete("/transects/east")
+    :set_baseline => by.put("/baseline", straight_baseline)
+  }
+}
+
+// The shorelines, their files, the crossings and the kept rates, a minute from now.
+fn everything() -> List<Text> {
+  wait(1m)
+  paths = ["/shorelines", "/shorelines/new/trace", "/rates.csv", "/transects/west/rates"]
+  paths.map(path => anonymous().get(path).body) + ["{count_files_containing("x,y\n")} files"]
+}
+
+test "for a day, any write's repeat gets the first reply, and changes nothing" {
+  write = each(Write.all)
+  with_server(() => {
+    survey_coast()
+    first = write.send(with_key("k"))
+    expect first.status() is 200 | 201 | 204
+
+    // Undo it, whichever it was.
+    _ = anonymous().delete("/shorelines/s")
+    _ = anonymous().delete("/transects/middle")
+    survey_coast()
+    power_loss()
+    start([])
+    move_clock(23h)
+
+    before = everything()
+    repeat = write.send(with_key("k"))
+    expect_repeat_of(first, repeat)
+    expect repeat.contains("x-already-done") and everything() == before
+
+    move_clock(1h)
+    late = write.send(with_key("k"))
+    expect late.status() == first.status() and not late.contains("x-already-done")
+  })
+}
+
+test "any other write under a used key gets 409, and changes nothing" {
+  first = each(Write.all)
+  with_server(() => {
+    survey_coast()
+    expect first.send(with_key("k")).status() is 200 | 201 | 204
+    before = everything()
+    for other in Write.all {
+      if other != first { expect other.send(with_key("k")).status() == 409 }
+    }
+
+    expect everything() == before
+  })
+}
+
+test "a refused upload changes nothing, and leaves its key free" {
+  with_server(() => {
+    survey_coast()
+    before = everything()
+    expect upload("new", "2008-01-01", "x,y\n0,9\n\n999,9\n", by: with_key("k")).status() == 400
+    set_disk_fault(:full)
+    expect Write.replace.send(with_key("k")).status() == 507
+    set_disk_fault(:ok)
+    expect everything() == before
+    expect Write.add.send(with_key("k")).status() == 201
+  })
+}
+
+test "an upload that races its own retry and a correction is done once" {
+  with_server(() => {
+    statuses = simulate(only: [], () => tasks.map_index(3, i => {
+      status = upload_with_key().status()
+      if i == 0 { expect correct("a", `{"date":"2001-06-01"}`).status() == 200 }
+      status
+    }))
+
+    wait(1m)
+    expect statuses == [201, 201, 201] and saved_date("a") == "2001-06-01"
+    expect count_files_containing("x,y\n") == 1
+  })
+}
+
+test "whatever fails, an upload and its key are saved together or not at all" {
+  with_server(() => {
+    _ = simulate(upload_with_key)
+    is_saved = correct("a", `{"date":"2001-06-01"}`).status() == 200
+    expect upload_with_key().status() == 201
+    expect saved_date("a") == if is_saved { "2001-06-01" } else { "2000-06-01" }
+    expect anonymous().get("/shorelines/a/trace").body == shore(4000, 0, 1000)
+  })
+}
+
+test "an upload that has arrived is saved, even if its client then hangs up" {
+  with_server(() => {
+    set_disk_fault(:slow(2s))
+    reply = upload("a", "2000-06-01", shore(500), by: anonymous().with_timeout(1s))
+    expect reply.end is not :status(_)
+    set_disk_fault(:ok)
+    wait(1m)
+    expect saved_date("a") == "2000-06-01"
   })
 }
 

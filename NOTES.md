@@ -3,7 +3,6 @@
 ## Open questions about the spec
 - **Which crossing counts if one shoreline meets a transect several times,** as around a spit? The one nearest the baseline is recorded, and the others aren't.
 - **What if all of a transect's crossings share a date?** No time has passed, so it has no rate.
-- **Should a late upload be able to undo a correction?** The last write wins. An upload ignores `If-Match` and, unlike the other writes, an `idempotency-key`, so a retry replaces any correction or removal that was made since the first try.
 - **How much memory may it need?** The quotas allow more data than a small machine holds, and once memory is full a large shoreline may not be removable until the limit is raised (README.md). Lower quotas, or keeping traces and crossings on disk, would avoid that.
 - **Must kept rates outlast a restart?** Crossings are saved, but rates are kept in memory. After a restart they're worked out again from the same crossings, and come out the same.
 - **Is there one baseline, and which side is it on?** There's one for the whole service, taken to be on land, so a positive rate is an advance. With a baseline at sea, the signs mean the opposite.
@@ -20,11 +19,15 @@
 8. Superseded rates don't pile up in memory, and never push out rates that are still current.
 9. No rate depends on what the shorelines are called, or on the order in which they were uploaded.
 10. A crossing that's farther out than another of the same date has no effect on either rate.
+11. An upload that's refused, or repeated under its key, changes no shoreline, crossing or kept rate.
 
 ## Other rules
 - Touching counts as crossing. Where a shoreline runs along a transect, the crossing is where the overlap begins.
 - A trace is one unbroken line, so upload separate stretches as separate shorelines, which may share a date. A file with an empty line between its first point and its last gets 400, which names the first such line. Empty lines before or after those, or in a quoted cell, are harmless. A shoreline that's already saved with such a line stays joined across it until it's replaced.
 - Other columns in a trace's file are ignored, but all of it has to be valid CSV in UTF-8. It's refused if two columns have one name, or a row has the wrong number of cells, as a line of spaces does.
+- A request that can't be read, such as an upload with a bad file, is refused for that before its idempotency key is looked at. A refused write doesn't use its key up.
+- Keys are kept by the client's address, so a repeat from another address gets 409 and changes nothing.
+- Without a key, the last write wins. `If-Match` is ignored.
 - A download of a trace that's being replaced can get 503. Try it again.
 - A transect starts within 1 cm of the baseline in x and in y, since a slanting baseline passes through few whole points. It needn't be at a right angle.
 - A transect can't be moved. Sending the same one again changes nothing, and a different one under its name gets 409 until the first is removed.

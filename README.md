@@ -34,6 +34,8 @@ Both of t1's rates are -20.00 cm a year.
 | `GET /rates.csv` | A sheet with a row for each crossing, beside its transect's rates. |
 | `GET /healthz` | Says that the service is up. |
 
+To make a write or an upload safe to retry, send an `idempotency-key` header. For a day, even across a restart, a repeat gets the first reply and changes nothing, and a different request under that key gets 409.
+
 Both rates use one crossing for each date: the one nearest the transect's start, decided exactly, and of those at that very place the least uncertain. The list of crossings, the sheet and `crossing_count` include the others too.
 
 The regression is the least-squares slope of distance against time, with weights of 1 / uncertainty². A year is 365.25 days. NOTES.md has the limits, and what was decided where the spec is silent.
@@ -66,6 +68,7 @@ The baseline rule, and that changed crossings get a new revision, are also check
 - Which names get a ' in the sheet. No real spreadsheet is tried.
 - Reading trace files and refusing one with a gap, that a transect starts on the baseline, that a valid baseline or transect is accepted, and that adding or removing a transect leaves the other transects and the shorelines alone.
 - That a shoreline's file, crossings and rates change together or not at all through crashes and disk faults, and that callers can act at once.
+- That a refused or repeated upload changes nothing, and that every write honours its idempotency key. The compiler does check that no code calls the library's functions that save without one.
 - The largest inputs, by test/largest.py and, with ten million crossings, slow/full.sh.
 
 ## Memory

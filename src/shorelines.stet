@@ -1,6 +1,7 @@
 // The routes for shorelines and their trace files.
 import error
 import json { Json }
+import tasks
 import time { Date }
 import server/attachments
 import server/http { Anyone, NoLimit, Request, Response }
@@ -13,6 +14,9 @@ import ./trace
 
 const max_file_bytes = 8 << 20
 
+// Counted from when the file has arrived. It's as long as any other write gets.
+const max_upload_time = 30s
+
 // There are no accounts, so all files count against one quota.
 const file_owner = "shorelines"
 
@@ -24,7 +28,7 @@ pub fn add_routes(edit router: http.Router<()>) {
     group.write("PATCH /shorelines/:name", correct)
     group.write("DELETE /shorelines/:name", remove)
     group.with(http.Options { max_body: max_file_bytes }, uploads => {
-      uploads.write("PUT /shorelines/:name", upload)
+      uploads.write_stream("PUT /shorelines/:name", upload)
     })
   })
 }
@@ -61,34 +65,40 @@ fn download(_: Anyone, edit out: http.Stream, request: Request, name: Name) {
 
 data Survey is http.Query { date: Date, uncertainty_cm: Uncertainty }
 
-// This ignores an idempotency key, so a repeat is saved again, over any change made in between.
+// `receive` is the one way to store a file that honours an idempotency key. The route doesn't set
+// `stream_body`, so that the trace can be read and checked before anything is stored.
 fn upload(
   _: Anyone<NoLimit>,
+  edit out: http.Stream,
   request: Request,
   name: Name,
   survey: Survey,
   body: http.Body,
-) -> Response {
-  parsed = request.compute(() => trace.parse(body.bytes))
-  folder = database.upload_folder()
-  attachments.create_many(
-    rules.no_caller(),
-    file_owner,
-    folder,
-    [body.bytes],
-    database,
-    (state, _, files) => {
-      shoreline = Shoreline {
-        date: survey.date,
-        uncertainty_cm: survey.uncertainty_cm,
-        file: files[0],
-        trace: parsed,
-      }
+) {
+  // Like the other writes, and unlike other streams, it goes on if its client hangs up.
+  tasks.uncanceled(max_upload_time, () => {
+    parsed = request.compute(() => trace.parse(body.bytes))
+    attachments.receive(
+      request,
+      rules.no_caller(),
+      database.upload_folder(),
+      max_file_bytes,
+      edit out,
+      database,
+      (_, _) => file_owner,
+      (state, _, file) => {
+        shoreline = Shoreline {
+          date: survey.date,
+          uncertainty_cm: survey.uncertainty_cm,
+          file,
+          trace: parsed,
+        }
 
-      is_new = state.put_shoreline(name, shoreline)
-      http.json_of(if is_new { 201 } else { 200 }, view(name, shoreline))
-    },
-  )
+        is_new = state.put_shoreline(name, shoreline)
+        http.json_of(if is_new { 201 } else { 200 }, view(name, shoreline))
+      },
+    )
+  })
 }
 
 data Correction { date: Date?, uncertainty_cm: Uncertainty? }

@@ -12,10 +12,12 @@ LONG = int(os.environ.get("LONG", 5))
 WEST, SOUTH, WIDTH = 9_000_000_000, -9_000_000_000, 10_000_000
 
 
-def call(method, path, body=None, expect=200, connection=None):
+def call(method, path, body=None, expect=200, connection=None, key=None):
     connection = connection or connect()
     is_json = isinstance(body, dict)
     headers = {"content-type": "application/json" if is_json else "text/csv"}
+    if key:
+        headers["idempotency-key"] = key
     connection.request(method, path, json.dumps(body) if is_json else body, headers)
     reply = connection.getresponse()
     assert reply.status == expect, (method, path, reply.status, reply.read(500))
@@ -54,9 +56,9 @@ def trace(n, points):
     return "x,y\n" + "".join(f"{WEST + i * WIDTH // (points - 1)},{y}\n" for i in range(points))
 
 
-def upload(n, file, expect=201):
+def upload(n, file, expect=201, key=None):
     date = datetime.date(2000, 1, 1) + datetime.timedelta(4 * n)
-    call("PUT", f"/shorelines/s{n}?date={date}&uncertainty_cm={n + 1}", file, expect)
+    call("PUT", f"/shorelines/s{n}?date={date}&uncertainty_cm={n + 1}", file, expect, key=key)
 
 
 def check_sheet():
@@ -91,7 +93,8 @@ try:
 
     padding = "," + "n" * (MAX_FILE_BYTES // POINTS - 24) + "\n"
     largest_file = trace(0, POINTS).replace("\n", padding).ljust(MAX_FILE_BYTES, "\n")
-    upload(0, largest_file, 200)
+    upload(0, largest_file, 200, key="largest")
+    upload(0, largest_file[:-2] + "\r\n", 409, key="largest")
     assert call("GET", "/shorelines/s0/trace").read() == largest_file.encode()
     step("the largest file, up and down")
 
@@ -104,7 +107,9 @@ try:
         step("a scribble, which is refused")
 
     call("PATCH", "/shorelines/s0", {"uncertainty_cm": 77})
-    step("a correction")
+    upload(0, largest_file, 200, key="largest")
+    assert json.load(call("GET", "/shorelines/s0"))["uncertainty_cm"] == 77
+    step("a correction, and a retry of the upload before it")
 
     call("DELETE", "/transects/t9999", expect=204)
     call("PUT", "/transects/t9999", transect(9999), 201)

@@ -1,12 +1,7 @@
 # Notes
 
 ## Open questions about the spec
-- **Which crossing counts if one shoreline meets a transect several times,** as around a spit? The one nearest the baseline is recorded, and the others aren't.
-- **What if all of a transect's crossings share a date?** No time has passed, so it has no rate.
-- **How much memory may it need?** The quotas allow more data than a small machine holds, and once memory is full a large shoreline may not be removable until the limit is raised (README.md). Lower quotas, or keeping traces and crossings on disk, would avoid that.
-- **Must kept rates outlast a restart?** Crossings are saved, but rates are kept in memory. After a restart they're worked out again from the same crossings, and come out the same.
-- **Is there one baseline, and which side is it on?** There's one for the whole service, taken to be on land, so a positive rate is an advance. With a baseline at sea, the signs mean the opposite.
-- **Who may change the data?** The spec names no accounts, so anyone who can reach the service may.
+None.
 
 ## Rules that must always hold
 1. A crossing is recorded only at a point that lies exactly on both the shoreline and the transect, and no shoreline that meets a transect is missed.
@@ -22,6 +17,11 @@
 11. An upload that's refused, or repeated under its key, changes no shoreline, crossing or kept rate.
 
 ## Other rules
+- If one shoreline meets a transect several times, as around a spit, only the crossing nearest the transect's start is recorded.
+- If all of a transect's crossings share a date, no time has passed, so it has no rate.
+- Rates are kept in memory, so after a restart they're worked out again, and come out the same.
+- There's one baseline for the whole service, and it's on land, so a positive rate is an advance.
+- There are no accounts, so anyone who can reach the service may change its data.
 - Touching counts as crossing. Where a shoreline runs along a transect, the crossing is where the overlap begins.
 - A trace is one unbroken line, so upload separate stretches as separate shorelines, which may share a date. A file with an empty line between its first point and its last gets 400, which names the first such line. Empty lines before or after those, or in a quoted cell, are harmless. A shoreline that's already saved with such a line stays joined across it until it's replaced.
 - Other columns in a trace's file are ignored, but all of it has to be valid CSV in UTF-8. It's refused if two columns have one name, or a row has the wrong number of cells, as a line of spaces does.
@@ -37,5 +37,5 @@
 - In the sheet, a missing rate is blank, and a transect that nothing crosses has one row. A name that a spreadsheet would run, or turn into a number, a date or a time, gets a ' before it, as in '007 and 'Oct2012. Only English month names are known.
 - The sheet shows the data as it was when the download began, and a download is cut off after 20 minutes.
 - Sizes: a name has up to 100 bytes and no slash, a coordinate is within 100,000 km of 0, a transect spans up to 100 km in x and in y, and an uncertainty is from 1 cm to 100 km. The baseline has up to 10,000 points, and a trace up to 100,000 points and 100 columns in 8 MiB.
-- Quotas: 10,000 transects, 1,000 shorelines and 1 GiB of trace files. An upload that would pass that gets 403, even if it's a correction.
+- Quotas: 10,000 transects, 1,000 shorelines and 1 GiB of trace files. An upload that would pass that gets 403, even if it's a correction. The quotas allow more than a small machine's memory holds, and README.md says what to do when it's full.
 - A change that needs over 5 s of CPU time gets 422 and saves nothing. It takes a long trace that sweeps back and forth past thousands of transects, as one does if its points are out of order.

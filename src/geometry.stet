@@ -72,7 +72,6 @@ pub fn Fraction.in_lowest_terms(self) -> Fraction {
 
   divisor = @part.gcd(@whole)
   lowest = Fraction { part: @part / divisor, whole: @whole / divisor }
-  prove is_multiple(self, lowest, divisor)
   prove every d: Int {
     if d > 1 { lowest.part % d != 0 or lowest.whole % d != 0 }
   } by {

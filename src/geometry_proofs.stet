@@ -160,11 +160,6 @@ proof fn factors_multiply(a: Fraction, root: Fraction, times: Int, d: Int) {
   claim if d > 1 and root.part % d == 0 and root.whole % d == 0 {
     a.part % (times * d) == 0 and a.whole % (times * d) == 0 and times % (times * d) != 0
   }
-
-  if d > 1 and root.part % d == 0 and root.whole % d == 0 {
-    multiple_divides(a.part, root.part / d, times * d)
-    multiple_divides(a.whole, root.whole / d, times * d)
-  }
 }
 
 spec data Root { at: Fraction, of_a: Int, of_b: Int }
@@ -191,8 +186,6 @@ pub proof fn lowest_terms_are_unique(a: Fraction, b: Fraction) {
   if is_same_place(a, b) {
     spec found = common_root(a, b)
     multiple_divides(a.part, found.at.part, found.of_a)
-    multiple_divides(a.whole, found.at.whole, found.of_a)
     multiple_divides(b.part, found.at.part, found.of_b)
-    multiple_divides(b.whole, found.at.whole, found.of_b)
   }
 }

@@ -109,7 +109,6 @@ pub fn rates_of(line: Line, crossings: [Crossing]) -> Rates? {
     weighted_cm_per_year: weighted_rate(line, counted, first.date),
   }
 
-  prove first.counts_among(crossings) and last.counts_among(crossings)
   prove found.runs_between(line, first, last)
   found
 }

@@ -16,8 +16,10 @@ pub proof fn only_what_counts_matters(line: Line, one: [Crossing], other: [Cross
 
   spec a = one_for_each_date(one)
   spec b = one_for_each_date(other)
-  prove every x in a { b.has(x) } by { counts_in_both(one, other, x) }
+
+  // The two lists have the same members, and both are by date, so they're the same list.
   prove every x in b { a.has(x) } by { counts_in_both(other, one, x) }
+  prove every x in a { b.has(x) } by { counts_in_both(one, other, x) }
   same_members_sorted(a, b, (x, y) => x.date < y.date)
 }
 
@@ -30,7 +32,6 @@ proof fn counts_in_both(one: [Crossing], other: [Crossing], x: Crossing) {
   prove every y in b {
     if y.date == x.date { y == x }
   } by {
-    prove if y.date == x.date { are_alike(x, y) }
     geometry.lowest_terms_are_unique(x.at, y.at)
   }
 }

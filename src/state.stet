@@ -333,7 +333,7 @@ pub fn State.crossings_of(self, transect: Str) -> List<(Text, Crossing)> {
 pub fn State.work_out_rates(self, name: Str) -> (Int, Rates?) {
   claim @has_rates(name, result.0, result.1)
 
-  // Both rates are given every one of the transect's crossings, once, and no other's.
+  // Those that count are picked from every one of the transect's crossings, and from no other's.
   claim if @transects.row(name) is some(transect) {
     result.1 == rates.rates_of(transect.line, @crossings_of(name).map(((_, crossing)) => crossing))
   }

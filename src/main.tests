@@ -744,6 +744,15 @@ test "a refused upload changes nothing, and leaves its key free" {
   })
 }
 
+test "a repeated upload gets the first reply even when the disk is full" {
+  with_server(() => {
+    first = upload_with_key()
+    set_disk_fault(:full)
+    expect Write.add.send(anonymous()).status() == 507
+    expect_repeat_of(first, upload_with_key())
+  })
+}
+
 test "an upload that races its own retry and a correction is done once" {
   with_server(() => {
     statuses = simulate(only: [], () => tasks.map_index(3, i => {

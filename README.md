@@ -68,7 +68,7 @@ The baseline rule, and that changed crossings get a new revision, are also check
 - Which names get a ' in the sheet. No real spreadsheet is tried.
 - Reading trace files and refusing one with a gap, that a transect starts on the baseline, that a valid baseline or transect is accepted, and that adding or removing a transect leaves the other transects and the shorelines alone.
 - That a shoreline's file, crossings and rates change together or not at all through crashes and disk faults, and that callers can act at once.
-- That a refused or repeated upload changes nothing, and that every write honours its idempotency key. The compiler does check that no code calls the library's functions that save without one.
+- That a refused or repeated upload changes nothing, and that every write honours its idempotency key. The compiler does check that no code calls the three functions, listed in package.stet, that are known to ignore it.
 - The largest inputs, by test/largest.py and, with ten million crossings, slow/full.sh.
 
 ## Memory

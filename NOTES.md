@@ -15,6 +15,9 @@ None.
 9. No rate depends on what the shorelines are called, or on the order in which they were uploaded.
 10. A crossing that's farther out than another of the same date has no effect on either rate.
 11. An upload that's refused, or repeated under its key, changes no shoreline, crossing or kept rate.
+12. A cast is saved or removed whole or not at all, and leaves every transect that isn't its own as it was, kept rates included.
+13. Every cast transect could have been sent by hand, and has the crossings and rates that it would have then.
+14. A cast is there just while it has a transect. A transect that was sent by hand is never part of one, whatever it's called.
 
 ## Other rules
 - If one shoreline meets a transect several times, as around a spit, only the crossing nearest the transect's start is recorded.
@@ -31,11 +34,15 @@ None.
 - A download of a trace that's being replaced can get 503. Try it again.
 - A transect starts within 1 cm of the baseline in x and in y, since a slanting baseline passes through few whole points. It needn't be at a right angle.
 - A transect can't be moved. Sending the same one again changes nothing, and a different one under its name gets 409 until the first is removed.
+- A cast is refused for the first of these that applies: 409 `name_taken` if its name has other settings, 409 `no_baseline`, 409 `too_many_transects`, 409 `name_taken` if a transect has one of its names, even with the same line, and 422 `cannot_cast` if a transect's two baseline points are under 1 cm apart or its end is out of range once it's rounded. The last two name the first such transect.
+- Sending a cast's settings again changes nothing, and doesn't bring back a transect that was removed. Sending one of its transects again by hand leaves that in the cast.
+- A cast's coordinate that falls at half a centimetre is rounded up. A `smoothing_cm` of null gets 400.
 - A correction that leaves a crossing's place, date and uncertainty as they were leaves that transect's kept rates too.
 - Any valid date is accepted, even one in the future.
 - Positions, distances and rates are shown to two decimal places. Rates are worked out before that rounding.
 - In the sheet, a missing rate is blank, and a transect that nothing crosses has one row. A name that a spreadsheet would run, or turn into a number, a date or a time, gets a ' before it, as in '007 and 'Oct2012. Only English month names are known.
-- The sheet shows the data as it was when the download began, and a download is cut off after 20 minutes.
-- Sizes: a name has up to 100 bytes and no slash, a coordinate is within 100,000 km of 0, a transect spans up to 100 km in x and in y, and an uncertainty is from 1 cm to 100 km. The baseline has up to 10,000 points, and a trace up to 100,000 points and 100 columns in 8 MiB.
+- A cast's sheet treats names and missing rates in the same way. Each sheet shows the data as it was when the download began, and a download is cut off after 20 minutes.
+- Sizes: a name has up to 100 bytes and no slash, a coordinate is within 100,000 km of 0, a transect spans up to 100 km in x and in y, and an uncertainty is from 1 cm to 100 km. A cast's name has up to 94 bytes, and its three numbers are from 10 cm to 100 km. Putting a cast with a longer name gets 400, and asking for one 404. The baseline has up to 10,000 points, and a trace up to 100,000 points and 100 columns in 8 MiB.
 - Quotas: 10,000 transects, 1,000 shorelines and 1 GiB of trace files. An upload that would pass that gets 403, even if it's a correction. The quotas allow more than a small machine's memory holds, and README.md says what to do when it's full.
 - A change that needs over 5 s of CPU time gets 422 and saves nothing. It takes a long trace that sweeps back and forth past thousands of transects, as one does if its points are out of order.
+- A cast of 10,000 transects across 50 shorelines of 100,000 points succeeds, and so does its removal. A much larger one may get that 422.

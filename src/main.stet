@@ -7,6 +7,7 @@ import server/config
 import server/http
 import server/saved_state
 import ./baseline
+import ./casts
 import ./kept_rates
 import ./reports
 import ./shelf { Shelf }
@@ -20,6 +21,7 @@ claim never uses kept_rates.Kept except [kept_rates.get]
 fn add_routes(edit router: http.Router<()>) {
   baseline.add_routes(edit router)
   transects.add_routes(edit router)
+  casts.add_routes(edit router)
   shorelines.add_routes(edit router)
   reports.add_routes(edit router)
   router.health("/healthz", () => true)

@@ -987,3 +987,152 @@ test "rates follow the model, whatever the shorelines' names and order" (shores:
     expect served[0] == served[1]
   })
 }
+
+fn put_cast(name: Str, spacing_cm: Int, length_cm: Int = 9000, side: Str = "left") -> Reply {
+  body = json.object().put("spacing_cm", spacing_cm).put("length_cm", length_cm).put("side", side)
+  anonymous().put("/casts/{name}", body.finish())
+}
+
+const north_settings = `{"spacing_cm":5000,"length_cm":9000,"side":"left"}`
+
+// On the straight baseline, it has transects at 0, 5000 and 10000.
+fn cast_north(by: TestClient = anonymous()) -> Reply { by.put("/casts/north", north_settings) }
+
+fn put_points(points: [(Int, Int)]) {
+  listed = points.map(((x, y)) => json.object().put("x", x).put("y", y).finish())
+  expect put_baseline("\{\"points\":[{listed.join(",")}]}").status() == 204
+}
+
+// Returns the names on the first page of "casts" or "transects".
+fn names_of(kind: Str) -> List<Text> {
+  reply = anonymous().get("/{kind}")
+  List.filled_by(reply.int_at("{kind}.size"), i => reply.text_at("{kind}.{i}.name"))
+}
+
+fn line_of(transect: Str) -> List<Int> {
+  reply = anonymous().get("/transects/{transect}")
+  ["start.x", "start.y", "end.x", "end.y"].map(field => reply.int_at(field))
+}
+
+fn expect_refusal(reply: Reply, status: Int, code: Str, saying: Str = "") {
+  expect reply.status() == status and reply.text_at("error") == code
+  expect reply.text_at("message").contains(saying)
+}
+
+test "a cast makes its transects, and can be sent again but not changed" {
+  with_server(() => {
+    _ = put_baseline()
+    expect anonymous().get("/casts/north").status() == 404
+    first = cast_north()
+    expect first.status() == 201
+    expect first.body
+      == `{"name":"north","spacing_cm":5000,"length_cm":9000,"side":"left","smoothing_cm":5000,"transect_count":3}`
+    expect line_of("north-00001") == [0, 0, 0, 9000]
+    expect line_of("north-00003") == [10000, 0, 10000, 9000]
+
+    power_loss()
+    start([])
+    expect anonymous().get("/casts/north").body == first.body
+    for body in [copy north_settings, north_settings.replace("}", `,"smoothing_cm":5000}`)] {
+      again = anonymous().put("/casts/north", body)
+      expect again.status() == 200 and again.body == first.body
+    }
+
+    expect_refusal(put_cast("north", 5000, 8000), 409, "name_taken")
+    expect put_cast("south", 3000, 9000, "right").int_at("transect_count") == 4
+    expect line_of("south-00004") == [9000, 0, 9000, -9000]
+    expect names_of("casts") == ["north", "south"]
+
+    page = anonymous().get("/casts?limit=1")
+    expect page.json_at("casts") == "[{first.body}]"
+    next = anonymous().get("/casts?limit=1&from={page.text_at("next")}")
+    expect next.text_at("casts.0.name") == "south" and next.json_at("next") == "null"
+  })
+}
+
+test "a cast's smoothing is its spacing, unless it's given" {
+  with_server(() => {
+    put_points([(0, 0), (3000, 0), (3000, 0), (3000, 4000)])
+    expect put_cast("a", 1500, 1000, "right").int_at("transect_count") == 5
+    smooth = `{"spacing_cm":1500,"length_cm":1000,"side":"right","smoothing_cm":6000}`
+    expect anonymous().put("/casts/b", smooth).int_at("smoothing_cm") == 6000
+    expect line_of("a-00002") == [1500, 0, 1500, -1000]
+    expect line_of("b-00002") == [1500, 0, 1947, -894]
+    expect_refusal(anonymous().put("/casts/a", smooth), 409, "name_taken")
+  })
+}
+
+test "a cast's transects could be sent by hand" {
+  with_server(() => {
+    put_points([(0, 0), (1000, 2000)])
+    expect put_cast("a", 1000, 500).int_at("transect_count") == 3
+    for i, line in [[0, 0, -447, 224], [447, 894, 0, 1118], [894, 1789, 447, 2012]] {
+      expect line_of("a-0000{i + 1}") == line[..]
+      expect put_line("t{i}", line[0], line[1], line[2], line[3]).status() == 201
+    }
+  })
+}
+
+test "a cast that can't be made is refused, and saves nothing" {
+  with_server(() => {
+    expect_refusal(cast_north(), 409, "no_baseline")
+    put_points([(0, 0), (1000, 0), (0, 0)])
+    expect_refusal(put_cast("north", 500, 500), 422, "cannot_cast", "north-00003")
+    put_points([(0, 9_999_999_000), (10_000, 9_999_999_000)])
+    expect_refusal(cast_north(), 422, "cannot_cast", "north-00001")
+    put_points([(0, 0), (100_000, 0)])
+    counts = "10,001 transects, and there's room for 10,000"
+    expect_refusal(put_cast("north", 10), 409, "too_many_transects", counts)
+
+    for (good, bad) in [
+      ("5000", "9"),
+      ("5000", "10000001"),
+      ("5000", "5000.5"),
+      ("9000", "9"),
+      ("left", "sea"),
+      (`,"side":"left"`, ""),
+      ("}", `,"smoothing_cm":9}`),
+      ("}", `,"smoothing_cm":null}`),
+      ("}", `,"offset_cm":10}`),
+    ] {
+      expect anonymous().put("/casts/north", north_settings.replace(good, bad)).status() == 400
+    }
+
+    for name in ["n".repeat(95), "n".repeat(101), "%C3%A9".repeat(48), "a%2Fb"] {
+      expect put_cast(name, 5000).status() == 400
+    }
+
+    expect names_of("casts").is_empty() and names_of("transects").is_empty()
+    expect put_cast("n".repeat(94), 10_000_000).status() == 201
+    expect line_of("{"n".repeat(94)}-00001") == [0, 0, 0, 9000]
+  })
+}
+
+test "a cast gets the first refusal that applies" {
+  with_server(() => {
+    put_points([(0, 0), (50_000, 0), (0, 0)])
+    expect_refusal(put_cast("north", 25_000), 422, "cannot_cast", "north-00003")
+
+    // The second of these is on the very line that the cast would give it.
+    _ = put_transect("north-00005", 100)
+    _ = put_line("north-00004", 25_000, 0, 25_000, -9000)
+    expect_refusal(put_cast("north", 25_000), 409, "name_taken", "north-00004")
+    expect_refusal(put_cast("north", 10), 409, "too_many_transects", "room for 9,998")
+    expect names_of("transects") == ["north-00004", "north-00005"]
+
+    expect put_cast("short", 70_000).status() == 201
+    expect_refusal(put_cast("short", 10), 409, "name_taken", "other settings")
+  })
+}
+
+test "a cast may fill all the room for transects" {
+  set_time_limit(120s)
+  with_server(() => {
+    put_points([(0, 0), (99_990, 0)])
+    expect put_cast("north", 10).int_at("transect_count") == 10_000
+    expect line_of("north-10000") == [99_990, 0, 99_990, 9000]
+    expect put_cast("north", 10).status() == 200
+    expect_refusal(put_transect("a", 5), 409, "too_many_transects")
+    expect_refusal(put_cast("south", 100_000), 409, "too_many_transects", "room for 0")
+  })
+}

@@ -1,5 +1,5 @@
 // The stored data, the changes that can be made to it, and the rules that every change has to pass.
-part state_rates
+part state_casts, state_rates
 
 import error
 import json { Json }
@@ -7,6 +7,7 @@ import time { Date }
 import server/attachments
 import server/saved_state { Tx }
 import server/store
+import ./casting { Path, Settings }
 import ./geometry { Line, Point }
 import ./rates { Crossing, Rates, Uncertainty, are_alike }
 import ./trace { Trace }
@@ -25,8 +26,22 @@ pub type Name = Text where 1 <= it.size <= 100
 pub type BaselinePoints = List<Point> where 2 <= it.size <= max_baseline_points
 pub data Baseline is Json { points: BaselinePoints }
 
-// `revision` changes when the transect's crossings do, and at no other time.
-pub data Transect { line: Line, revision: Int }
+// The cast that a transect is part of, and how far along the baseline it was cast.
+pub data Station { cast: Text, along_cm: Int }
+
+// `revision` changes when the transect's crossings do, and at no other time. A transect that was
+// sent by hand has no station.
+pub data Transect { line: Line, revision: Int, station: Station? = none }
+
+pub data TransectIndexes { cast: store.Index<Text> }
+
+pub TransectIndexes is store.Indexes<Text, Transect> {
+  fn add_keys(edit self, _name: Text, transect: Transect) {
+    if transect.station is some(station) { @cast.add(station.cast) }
+  }
+}
+
+type Transects = store.Table<Text, Transect, store.InMemory, TransectIndexes>
 
 // `trace` is what `file` says.
 pub data Shoreline { date: Date, uncertainty_cm: Uncertainty, file: attachments.File, trace: Trace }
@@ -36,7 +51,8 @@ const baseline_key = 0
 
 pub type State {
   baselines: store.Table<Int, Baseline> = store.Table(),
-  pub readonly transects: store.Table<Text, Transect> = store.Table(),  // by name
+  pub readonly transects: Transects = store.Table(),  // by name
+  pub readonly casts: store.Table<Text, Settings> = store.Table(),  // by name
   pub readonly shorelines: store.Table<Text, Shoreline> = store.Table(),  // by name
   crossings: store.Table<(Text, Text), Crossing> = store.Table(),  // by transect, then shoreline
 
@@ -52,6 +68,10 @@ pub fn State.new() -> State { State {} }
 pub const database = saved_state.Database<State>.new()
 
 pub fn State.baseline(self) -> Baseline? { @baselines.get(baseline_key) }
+
+fn State.baseline_to_cast_from(self) -> Baseline {
+  @baseline() else fail error.conflict("set the baseline first", code: "no_baseline")
+}
 
 pub fn State.set_baseline(edit self, take baseline: Baseline) {
   if @baseline() == baseline { return }
@@ -79,8 +99,7 @@ pub fn State.add_transect(edit self, name: Str, line: Line) -> Bool {
     fail error.conflict("another transect has that name", code: "name_taken")
   }
 
-  baseline = @baseline() else fail error.conflict("set the baseline first", code: "no_baseline")
-  if not baseline.passes(line.start) {
+  if not @baseline_to_cast_from().passes(line.start) {
     fail error.new(422, "a transect starts within 1 cm of the baseline", code: "off_baseline")
   }
 
@@ -255,7 +274,7 @@ spec fn State.is_updated(self, before: State, transect: Text, shoreline: Text) -
   if are_alike(before.crossings.row((transect, shoreline)), found) {
     @is_untouched(before, transect, shoreline)
   } else {
-    @transects.row(transect) == Transect { line: was.line, revision: @last_revision }
+    @transects.row(transect) == Transect { ..was, revision: @last_revision }
       and @crossings.row((transect, shoreline)) == found
   }
 }
@@ -292,15 +311,15 @@ fn State.update_crossings(edit self, name: Str) {
       transects[..done].has(transect) or @is_untouched(old self, transect, name)
     }
 
-    line = (@transects.get(transect_name) else panic("the transect was just listed")).line
-    found = crossing_of(line, shoreline)
+    transect = @transects.get(transect_name) else panic("the transect was just listed")
+    found = crossing_of(transect.line, shoreline)
     if not rates.differ(@crossings.get((transect_name, name)), found) { continue }
     match found {
       some(crossing) => @crossings.put((transect_name, name), crossing)
       none => @crossings.remove((transect_name, name))
     }
 
-    @transects.put(transect_name, Transect { line, revision: @last_revision })
+    @transects.put(transect_name, Transect { ..transect, revision: @last_revision })
   }
 }
 
@@ -350,7 +369,7 @@ pub State is saved_state.Stored {
   keeps_files = true
 
   fn rules(before: State, after: State, edit tx: Tx) {
-    State { baselines, transects, shorelines: _, crossings, last_revision } = after
+    State { baselines, transects, casts: _, shorelines: _, crossings, last_revision } = after
 
     is_fixed = baselines.all_changes(before.baselines, (_, _, _) => before.transects.size() == 0)
     kept_fixed = tx.keeps_rule("the baseline doesn't move under a transect", is_fixed)

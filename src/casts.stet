@@ -13,6 +13,7 @@ pub fn add_routes(edit router: http.Router<()>) {
   router.read("GET /casts/:name", show)
   router.with(http.Options { cpu: max_search_time }, group => {
     group.with_errors(explain_refusal, explained => explained.write("PUT /casts/:name", add))
+    group.write("DELETE /casts/:name", remove)
   })
 }
 
@@ -69,4 +70,11 @@ fn explain_refusal(_: Request, failure: error.Error) -> Response {
   var message = sentence
   for (placeholder, value) in values { message = message.replace("\{{placeholder}}", value) }
   http.json(failure.status, json.encode(Refusal { error: failure.code, message }))
+}
+
+fn remove(_: Anyone<NoLimit>, request: Request, name: CastName) -> Response {
+  database.write(request, rules.no_caller(), (state, _) => {
+    state.remove_cast(name)
+    http.empty(204)
+  })
 }

@@ -668,6 +668,9 @@ type Write =
   | cast
   | uncast
   | set_baseline
+  | add_cast
+  | add_cast_with_other_length
+  | remove_cast
 
 fn Write.send(self, by: TestClient) -> Reply {
   match self {
@@ -681,13 +684,16 @@ fn Write.send(self, by: TestClient) -> Reply {
     :cast => by.put("/transects/middle", `{"start":{"x":5,"y":0},"end":{"x":5,"y":1000}}`)
     :uncast => by.delete("/transects/east")
     :set_baseline => by.put("/baseline", straight_baseline)
+    :add_cast => by.put("/casts/south", north_settings)
+    :add_cast_with_other_length => by.put("/casts/south", north_settings.replace("9000", "8000"))
+    :remove_cast => by.delete("/casts/north")
   }
 }
 
-// The shorelines, their files, the crossings and the kept rates, a minute from now.
+// The shorelines, their files, the casts, the crossings and the kept rates, a minute from now.
 fn everything() -> List<Text> {
   wait(1m)
-  paths = ["/shorelines", "/shorelines/new/trace", "/rates.csv", "/transects/west/rates"]
+  paths = ["/shorelines", "/shorelines/new/trace", "/casts", "/rates.csv", "/transects/west/rates"]
   paths.map(path => anonymous().get(path).body) + ["{count_files_containing("x,y\n")} files"]
 }
 
@@ -695,13 +701,16 @@ test "for a day, any write's repeat gets the first reply, and changes nothing" {
   write = each(Write.all)
   with_server(() => {
     survey_coast()
+    _ = cast_north()
     first = write.send(with_key("k"))
     expect first.status() is 200 | 201 | 204
 
     // Undo it, whichever it was.
     _ = anonymous().delete("/shorelines/s")
     _ = anonymous().delete("/transects/middle")
+    _ = anonymous().delete("/casts/south")
     survey_coast()
+    _ = cast_north()
     power_loss()
     start([])
     move_clock(23h)
@@ -721,6 +730,7 @@ test "any other write under a used key gets 409, and changes nothing" {
   first = each(Write.all)
   with_server(() => {
     survey_coast()
+    _ = cast_north()
     expect first.send(with_key("k")).status() is 200 | 201 | 204
     before = everything()
     for other in Write.all {
@@ -1134,5 +1144,65 @@ test "a cast may fill all the room for transects" {
     expect put_cast("north", 10).status() == 200
     expect_refusal(put_transect("a", 5), 409, "too_many_transects")
     expect_refusal(put_cast("south", 100_000), 409, "too_many_transects", "room for 0")
+  })
+}
+
+fn count_in_cast(cast: Str) -> Int { anonymous().get("/casts/{cast}").int_at("transect_count") }
+
+test "a removed transect doesn't come back, and one that takes its name isn't the cast's" {
+  with_server(() => {
+    _ = put_baseline()
+    _ = cast_north()
+    expect anonymous().delete("/transects/north-00002").status() == 204
+    again = cast_north()
+    expect again.status() == 200 and again.int_at("transect_count") == 2
+
+    expect put_line("north-00002", 5000, 0, 5000, 9000).status() == 201
+    expect put_line("north-00003", 10_000, 0, 10_000, 9000).status() == 200
+    kill()
+    start([])
+    expect count_in_cast("north") == 2
+
+    kept = rates_of("north-00002").body
+    wait(1m)
+    expect anonymous().delete("/casts/north").status() == 204
+    expect anonymous().delete("/casts/north").status() == 404
+    expect names_of("transects") == ["north-00002"] and rates_of("north-00002").body == kept
+    expect_refusal(cast_north(), 409, "name_taken", "north-00002")
+    expect anonymous().get("/transects/north-00001").status() == 404
+  })
+}
+
+test "a cast goes with its last transect, and a retry doesn't bring it back" {
+  with_server(() => {
+    _ = put_baseline()
+    first = cast_north(with_key("k"))
+    expect_refusal(put_baseline(moved_baseline), 409, "baseline_fixed")
+    for number in 1..=3 {
+      expect count_in_cast("north") == 4 - number
+      expect anonymous().delete("/transects/north-0000{number}").status() == 204
+    }
+
+    expect anonymous().get("/casts/north").status() == 404
+    expect_repeat_of(first, cast_north(with_key("k")))
+    expect names_of("casts").is_empty() and names_of("transects").is_empty()
+    expect put_baseline(moved_baseline).status() == 204
+  })
+}
+
+test "a cast keeps its transects when a shoreline changes, and takes no other cast's with it" {
+  with_server(() => {
+    _ = put_baseline()
+    for name in ["north", "north-00001", "north2"] { expect put_cast(name, 6000).status() == 201 }
+    _ = upload("s", "2000-01-01", shore(500))
+    expect count_in_cast("north") == 2
+    expect anonymous().delete("/casts/north").status() == 204
+    expect names_of("casts") == ["north-00001", "north2"]
+    expect names_of("transects")
+      == ["north-00001-00001", "north-00001-00002", "north2-00001", "north2-00002"]
+
+    // Cast again, it's too short to reach the shore.
+    expect put_cast("north", 6000, 400).status() == 201
+    expect crossings("north-00001").is_empty() and crossings("north2-00001") == ["s 500.00"]
   })
 }

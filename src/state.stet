@@ -148,8 +148,14 @@ fn State.add_crossings(edit self, name: Str, line: Line) {
   }
 }
 
+// A cast goes when its last transect does.
 pub fn State.remove_transect(edit self, name: Str) {
-  if not @transects.has(name) { fail error.not_found() }
+  station = error.found(@transects.get(name)).station
+  @drop_transect(name)
+  if station is some(it) and @transect_count(it.cast) == 0 { @casts.remove(it.cast) }
+}
+
+fn State.drop_transect(edit self, name: Str) {
   @transects.remove(name)
   _ = @crossings.remove_range(:under(name))
 }
@@ -369,7 +375,7 @@ pub State is saved_state.Stored {
   keeps_files = true
 
   fn rules(before: State, after: State, edit tx: Tx) {
-    State { baselines, transects, casts: _, shorelines: _, crossings, last_revision } = after
+    State { baselines, transects, casts, shorelines: _, crossings, last_revision } = after
 
     is_fixed = baselines.all_changes(before.baselines, (_, _, _) => before.transects.size() == 0)
     kept_fixed = tx.keeps_rule("the baseline doesn't move under a transect", is_fixed)
@@ -388,6 +394,16 @@ pub State is saved_state.Stored {
 
     kept_revised = tx.keeps_rule("changed crossings get a new revision", is_revised and is_unused)
     proved require kept_revised
+
+    is_in_step = casts.all_changes(before.casts, (cast, _, _) => after.is_in_step(cast))
+      and transects.all_changes(before.transects, (_, was, now) => {
+        was?.station == now?.station
+          or ((if was?.station is some(it) { after.is_in_step(it.cast) } else { true })
+            and (if now?.station is some(it) { after.is_in_step(it.cast) } else { true }))
+      })
+
+    kept_in_step = tx.keeps_rule("a cast is there just while it has a transect", is_in_step)
+    proved require kept_in_step
 
     if not tx.skips_proof {
       // The recorded crossings are exactly those of today's shorelines and transects.

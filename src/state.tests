@@ -33,3 +33,22 @@ test "changed crossings get a new revision" {
     state.transects.put("a", Transect { line, revision })
   })
 }
+
+test "a cast is there just while it has a transect" {
+  settings = Settings { spacing_cm: 10, length_cm: 1000, side: :left, smoothing_cm: 10 }
+  transect = Transect { line, revision: 1, station: Station { cast: "a", along_cm: 0 } }
+  (is_cast_changed, is_transect_changed) = (each(true, false), each(true, false))
+  expect (is_cast_changed == is_transect_changed) == is_allowed(State {}, state => {
+    state.last_revision = 1
+    if is_cast_changed { state.casts.put("a", settings) }
+    if is_transect_changed { state.transects.put("a-00001", transect) }
+  })
+
+  var before = State { last_revision: 1 }
+  before.casts.put("a", settings)
+  before.transects.put("a-00001", transect)
+  expect (is_cast_changed == is_transect_changed) == is_allowed(before, state => {
+    if is_cast_changed { state.casts.remove("a") }
+    if is_transect_changed { state.transects.remove("a-00001") }
+  })
+}

@@ -10,6 +10,9 @@ fn numbered_name(cast: CastName, index: Int) -> Name { "{cast}-{(index + 1).zero
 // How many transects the cast still has.
 pub fn State.transect_count(self, cast: Str) -> Int { @transects.count_by(it => it.cast, cast) }
 
+// Whether the cast is there just if it has a transect.
+fn State.is_in_step(self, cast: Str) -> Bool { @casts.has(cast) == (@transect_count(cast) > 0) }
+
 // Returns false if the cast is already there, even if some of its transects have been removed.
 pub fn State.add_cast(edit self, cast: CastName, settings: Settings) -> Bool {
   if @casts.get(cast) is some(saved) {
@@ -67,4 +70,11 @@ fn State.plan_cast(self, cast: CastName, settings: Settings) -> List<Line> {
   }
 
   lines
+}
+
+// Removes the cast, with the transects that it still has.
+pub fn State.remove_cast(edit self, cast: Str) {
+  if not @casts.has(cast) { fail error.not_found() }
+  for name in @transects.all_with_key(it => it.cast, cast).keys() { @drop_transect(name) }
+  @casts.remove(cast)
 }

@@ -341,9 +341,11 @@ test "a shoreline's date or uncertainty can be corrected without its file" {
 }
 
 // Returns the sheet's rows, each with its cells joined by commas.
-fn exported() -> List<Text> {
-  csv.rows(anonymous().get("/rates.csv").body, ',').map(row => row.join(","))
+fn rows_at(path: Str) -> List<Text> {
+  csv.rows(anonymous().get(path).body, ',').map(row => row.join(","))
 }
+
+fn exported() -> List<Text> { rows_at("/rates.csv") }
 
 test "the sheet has every transect's crossings and rates, and blanks where there's no rate" {
   with_server(() => {
@@ -1156,12 +1158,14 @@ test "a removed transect doesn't come back, and one that takes its name isn't th
     expect anonymous().delete("/transects/north-00002").status() == 204
     again = cast_north()
     expect again.status() == 200 and again.int_at("transect_count") == 2
+    rows = cast_sheet("north")
+    expect rows == ["north-00001,0,0,0,0,9000,0,,,,", "north-00003,10000,10000,0,10000,9000,0,,,,"]
 
     expect put_line("north-00002", 5000, 0, 5000, 9000).status() == 201
     expect put_line("north-00003", 10_000, 0, 10_000, 9000).status() == 200
     kill()
     start([])
-    expect count_in_cast("north") == 2
+    expect count_in_cast("north") == 2 and cast_sheet("north") == rows
 
     kept = rates_of("north-00002").body
     wait(1m)
@@ -1184,6 +1188,7 @@ test "a cast goes with its last transect, and a retry doesn't bring it back" {
     }
 
     expect anonymous().get("/casts/north").status() == 404
+    expect anonymous().get("/casts/north/rates.csv").status() == 404
     expect_repeat_of(first, cast_north(with_key("k")))
     expect names_of("casts").is_empty() and names_of("transects").is_empty()
     expect put_baseline(moved_baseline).status() == 204
@@ -1204,5 +1209,84 @@ test "a cast keeps its transects when a shoreline changes, and takes no other ca
     // Cast again, it's too short to reach the shore.
     expect put_cast("north", 6000, 400).status() == 201
     expect crossings("north-00001").is_empty() and crossings("north2-00001") == ["s 500.00"]
+  })
+}
+
+// Returns the rows below the header.
+fn cast_sheet(cast: Str) -> List<Text> { copy rows_at("/casts/{cast}/rates.csv")[1..] }
+
+// Casts north between the uploads of two surveys. The second stops short of north-00003.
+fn survey_north() {
+  _ = put_baseline()
+  _ = upload("a", "2000-06-01", shore(4000))
+  _ = cast_north()
+  _ = upload("b", "2020-06-01", "x,y\n0,3600\n6000,4800\n")
+}
+
+test "a cast's sheet has a row for each transect, with the rates that are kept" {
+  with_server(() => {
+    survey_north()
+    sheet = anonymous().get("/casts/north/rates.csv")
+    downloaded = Clock.now()
+    expect sheet.header("content-type") == "text/csv; charset=utf-8"
+    expect sheet.header("content-disposition").contains("north.csv")
+    expect sheet.body.starts_with(
+      "\u{feff}transect,along_cm,start_x,start_y,end_x,end_y,crossing_count,earliest,latest,end_point_cm_per_year,weighted_cm_per_year\r\n"
+    )
+
+    wait(1m)
+    kept = rates_of("north-00003")
+    expect time.parse(kept.text_at("computed_at")) is some(at) and at <= downloaded
+    expect cast_sheet("north") == [
+      "north-00001,0,0,0,0,9000,2,2000-06-01,2020-06-01,-20.00,-20.00",
+      "north-00002,5000,5000,0,5000,9000,2,2000-06-01,2020-06-01,30.00,30.00",
+      "north-00003,10000,10000,0,10000,9000,1,,,,",
+    ]
+
+    wait(1m)
+    _ = correct("b", `{"date":"2040-06-01"}`)
+    expect cast_sheet("north") == [
+      "north-00001,0,0,0,0,9000,2,2000-06-01,2040-06-01,-10.00,-10.00",
+      "north-00002,5000,5000,0,5000,9000,2,2000-06-01,2040-06-01,15.00,15.00",
+      "north-00003,10000,10000,0,10000,9000,1,,,,",
+    ]
+
+    expect rates_of("north-00003").body == kept.body
+  })
+}
+
+test "a cast's sheet marks names as the other sheet does, and no coordinate" {
+  (name, mark) = each(("=sum", "'"), ("Oct", "'"), ("1E", "'"), ("bay 2", ""), ("été,\"x\"", ""))
+  with_server(() => {
+    put_points([(-9_999_999_990, -5), (-9_999_999_000, -5)])
+    expect put_cast(name.percent_encode(), 5000, 9000, "right").status() == 201
+    expect exported()[1..] == ["{mark}{name}-00001,0,,,,,,,,,,"]
+    expect cast_sheet(name.percent_encode())
+      == ["{mark}{name}-00001,0,-9999999990,-5,-9999999990,-9005,0,,,,"]
+  })
+}
+
+test "a cast's sheet that overlaps a correction and the cast's removal shows one moment" {
+  with_server(() => {
+    survey_north()
+    before = cast_sheet("north")
+    _ = correct("b", `{"date":"2040-06-01"}`)
+    after = cast_sheet("north")
+    _ = correct("b", `{"date":"2020-06-01"}`)
+
+    (sheet, _) = simulate(
+      only: [],
+      () => tasks.all(
+        () => anonymous().get("/casts/north/rates.csv"),
+        () => {
+          expect correct("b", `{"date":"2040-06-01"}`).status() == 200
+          expect anonymous().delete("/casts/north").status() == 204
+        },
+      ),
+    )
+
+    if sheet.status() == 404 { return }
+    rows = csv.rows(sheet.body, ',')[1..].map(row => row.join(","))
+    expect rows == before or rows == after
   })
 }

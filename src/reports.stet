@@ -10,17 +10,17 @@ import ./geometry { Line }
 import ./kept_rates
 import ./rates { Crossing, Hundredths, Uncertainty, rounded }
 import ./shelf { KeptRates }
-import ./state { database, Name }
+import ./state { database, CastName, Name }
 
 pub fn add_routes(edit router: http.Router<()>) {
   router.read("GET /transects/:name/crossings", show_crossings)
   router.read("GET /transects/:name/rates", show_rates)
 
   // A download holds its snapshot of the data in memory, so a slow one can't go on forever.
-  router.with(
-    http.Options { time_limit: 20m },
-    group => group.stream("GET /rates.csv", export_sheet),
-  )
+  router.with(http.Options { time_limit: 20m }, group => {
+    group.stream("GET /rates.csv", export_sheet)
+    group.stream("GET /casts/:name/rates.csv", export_cast_sheet)
+  })
 }
 
 data CrossingView is Json {
@@ -69,6 +69,10 @@ const byte_order_mark = "\u{feff}"
 
 const transect_columns: List<Text> = ["transect", "crossing_count"]
 
+const station_columns: List<Text> = [
+  "transect", "along_cm", "start_x", "start_y", "end_x", "end_y", "crossing_count",
+]
+
 const rate_columns: List<Text> = [
   "earliest", "latest", "end_point_cm_per_year", "weighted_cm_per_year",
 ]
@@ -79,9 +83,8 @@ const crossing_columns: List<Text> = [
 
 fn blanks(columns: [Text]) -> List<Text> { List.filled(columns.size, "") }
 
-fn transect_cells(name: Str, kept: KeptRates) -> List<Text> {
-  var cells: List<Text> = [name, "{kept.crossing_count}"]
-  cells.append(match kept.rates {
+fn rate_cells(kept: KeptRates) -> List<Text> {
+  match kept.rates {
     some(it) => [
       "{it.earliest}",
       "{it.latest}",
@@ -89,9 +92,18 @@ fn transect_cells(name: Str, kept: KeptRates) -> List<Text> {
       "{it.weighted_cm_per_year}",
     ]
     none => blanks(rate_columns)
-  })
+  }
+}
 
-  cells
+fn transect_cells(name: Str, kept: KeptRates) -> List<Text> {
+  cells: List<Text> = [name, "{kept.crossing_count}"]
+  cells + rate_cells(kept)
+}
+
+fn station_cells(name: Str, along_cm: Int, line: Line, kept: KeptRates) -> List<Text> {
+  numbers = [along_cm, line.start.x, line.start.y, line.end.x, line.end.y, kept.crossing_count]
+  cells: List<Text> = [name]
+  cells + numbers.map(number => "{number}") + rate_cells(kept)
 }
 
 fn CrossingView.cells(self) -> List<Text> {
@@ -128,11 +140,11 @@ fn name_format(name: Str) -> csv.ColumnFormat {
   if has_date_words(name) { :codes } else { :words }
 }
 
-// Both parts of a row begin with a name. A Writer's formats are fixed, so each row has its own.
-fn row(start: [Text], rest: [Text]) -> Text {
+// Each part of a row begins with a name. A Writer's formats are fixed, so each row has its own.
+fn row(start: [Text], rest: [Text] = []) -> Text {
   var formats = List.filled(start.size + 1, csv.ColumnFormat.general)
   formats[0] = name_format(start[0])
-  formats[start.size] = name_format(rest[0])
+  if rest.first() is some(name) { formats[start.size] = name_format(name) }
 
   var writer = csv.Writer.for_people(',', formats)
   for cell in start { writer.write_cell(cell) }
@@ -159,6 +171,22 @@ fn export_sheet(_: Anyone, edit out: http.Stream) {
       }
 
       body.add(rows)
+    }
+  })
+}
+
+// A row for each transect that the cast still has, in order along the baseline, at one moment.
+fn export_cast_sheet(_: Anyone, edit out: http.Stream, name: CastName) {
+  state = database.state()
+  if not state.casts.has(name) { fail error.not_found() }
+  out.send_with(http.bytes(200, sheets.content_type, []).as_attachment("{name}.csv"), body => {
+    // The CPU limit starts again whenever bytes are sent. These rows are short, so working out a
+    // first buffer's worth of rates could use it up.
+    body.add_now(byte_order_mark + row(station_columns + rate_columns))
+    for (transect_name, transect) in state.transects_of(name) {
+      station = transect.station else panic("the transect was found by its station")
+      kept = kept_rates.get(state, transect_name) else panic("the transect was just listed")
+      body.add(row(station_cells(transect_name, station.along_cm, transect.line, kept)))
     }
   })
 }

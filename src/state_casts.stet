@@ -10,6 +10,11 @@ fn numbered_name(cast: CastName, index: Int) -> Name { "{cast}-{(index + 1).zero
 // How many transects the cast still has.
 pub fn State.transect_count(self, cast: Str) -> Int { @transects.count_by(it => it.cast, cast) }
 
+// The transects that the cast still has, with their names, in order along the baseline.
+pub fn State.transects_of(self, cast: Str) -> List<(Text, Transect)> {
+  @transects.all_with_key(it => it.cast, cast).to_list()
+}
+
 // Whether the cast is there just if it has a transect.
 fn State.is_in_step(self, cast: Str) -> Bool { @casts.has(cast) == (@transect_count(cast) > 0) }
 

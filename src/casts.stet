@@ -1,17 +1,23 @@
 // The routes for casts, which place transects all along the baseline in one call.
 import error
 import json { Json }
+import system
 import server/http { Anyone, NoLimit, Request, Response }
 import server/rules
 import server/verbs { Verbs }
 import ./casting { Settings, Side, Span }
 import ./paging { PageQuery }
-import ./state { database, max_search_time, CastName, State }
+import ./state { database, CastName, State }
+
+// The CPU time for casting or removing a cast, which other changes wait for. 10,000 transects
+// across 50 long shorelines have to succeed, and take about 4 s. With long names they take more
+// memory than a request usually gets, so only the server's own limit applies.
+const max_cast_time = 20s
 
 pub fn add_routes(edit router: http.Router<()>) {
   router.read("GET /casts", list)
   router.read("GET /casts/:name", show)
-  router.with(http.Options { cpu: max_search_time }, group => {
+  router.with(http.Options { cpu: max_cast_time, memory: system.no_limit }, group => {
     group.with_errors(explain_refusal, explained => explained.write("PUT /casts/:name", add))
     group.write("DELETE /casts/:name", remove)
   })

@@ -34,9 +34,12 @@ fn main() {
   port = settings.port("PORT") else 8080
   http_config = http.Config { max_body: 65_536 }
 
+  // A cast is one change, which can have millions of crossings. Its CPU time is what limits it.
+  store_options = saved_state.Options { max_change_bytes: system.no_limit }
+
   // Check the settings first, since opening the data may upgrade it, and that can't be undone.
   http_config.validate(host)
-  with saved_state.Store = database.open(), kept_rates.Kept = Shelf.new() {
+  with saved_state.Store = database.open(store_options), kept_rates.Kept = Shelf.new() {
     // Up to four cores serve requests. They share what's provided above.
     cores.each(config.core_count(port), _ => {
       http.serve(

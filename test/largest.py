@@ -3,45 +3,14 @@
 
 SHORELINES says how many shorelines to upload, and LONG how many of those have the most points.
 """
-import datetime, http.client, json, os, subprocess, time
+import datetime, json, os
+from server import call, connect, start, step
 
 TRANSECTS, POINTS, BASELINE_POINTS = 10_000, 100_000, 10_000
 MAX_SHORELINES, MAX_FILE_BYTES = 1_000, 8 << 20
 SHORELINES = int(os.environ.get("SHORELINES", 20))
 LONG = int(os.environ.get("LONG", 5))
 WEST, SOUTH, WIDTH = 9_000_000_000, -9_000_000_000, 10_000_000
-
-
-def call(method, path, body=None, expect=200, connection=None, key=None):
-    connection = connection or connect()
-    is_json = isinstance(body, dict)
-    headers = {"content-type": "application/json" if is_json else "text/csv"}
-    if key:
-        headers["idempotency-key"] = key
-    connection.request(method, path, json.dumps(body) if is_json else body, headers)
-    reply = connection.getresponse()
-    assert reply.status == expect, (method, path, reply.status, reply.read(500))
-    return reply
-
-
-def connect():
-    return http.client.HTTPConnection("127.0.0.1", int(os.environ["PORT"]), timeout=600)
-
-
-def start():
-    server = subprocess.Popen([os.environ["PROGRAM"]], env={**os.environ, "DATA": "data"})
-    while server.poll() is None:
-        try:
-            call("GET", "/healthz")
-            return server
-        except (OSError, AssertionError):
-            time.sleep(0.1)
-    raise SystemExit("the server didn't start")
-
-
-def step(what, last=[time.time()]):
-    print(f"{time.time() - last[0]:6.2f} s  {what}", flush=True)
-    last[0] = time.time()
 
 
 def transect(i):

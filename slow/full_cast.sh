@@ -1,0 +1,9 @@
+#!/bin/sh
+# Runs test/largest_cast.py while another client writes, and then with the most shorelines, for a
+# sheet that's worked out from ten million crossings. Start it in an empty folder, with PROGRAM and
+# PORT set.
+set -e
+script="$(dirname "$0")/../test/largest_cast.py"
+BUSY=1 "$script"
+rm -r data
+SHORELINES=9 LATER=990 POINTS=2 "$script"

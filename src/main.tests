@@ -7,7 +7,7 @@ import server/scenarios {
   Reply, TestClient, anonymous, count_files_containing, kill, move_clock, power_loss,
   set_disk_fault, start, wait,
 }
-import ./model { Cast, Detail, Doubt, Drawing, Seen, Shore, Slot, date_of, square }
+import ./model { Cast, Detail, Doubt, Drawing, Seen, Shore, Slot, Transect, date_of, square }
 
 with scenarios
 
@@ -667,8 +667,8 @@ type Write =
   | replace_with_other_file
   | redate
   | remove
-  | cast
-  | uncast
+  | add_transect
+  | remove_transect
   | set_baseline
   | add_cast
   | add_cast_with_other_length
@@ -683,8 +683,8 @@ fn Write.send(self, by: TestClient) -> Reply {
     :replace_with_other_file => upload("new", "2008-01-01", shore(901), by: by)
     :redate => by.patch("/shorelines/new", `{"date":"2016-01-01"}`)
     :remove => by.delete("/shorelines/new")
-    :cast => by.put("/transects/middle", `{"start":{"x":5,"y":0},"end":{"x":5,"y":1000}}`)
-    :uncast => by.delete("/transects/east")
+    :add_transect => by.put("/transects/middle", `{"start":{"x":5,"y":0},"end":{"x":5,"y":1000}}`)
+    :remove_transect => by.delete("/transects/east")
     :set_baseline => by.put("/baseline", straight_baseline)
     :add_cast => by.put("/casts/south", north_settings)
     :add_cast_with_other_length => by.put("/casts/south", north_settings.replace("9000", "8000"))
@@ -800,6 +800,16 @@ test "an upload that has arrived is saved, even if its client then hangs up" {
   })
 }
 
+// A transect's name, which may be one that a cast would give.
+type Label = plain(Slot) | numbered(Slot, Slot)
+
+fn Label.text(self) -> Text {
+  match self {
+    :plain(slot) => "t{slot}"
+    :numbered(cast, index) => "c{cast}-0000{index + 1}"
+  }
+}
+
 type Action =
   | upload(Slot, Shore, Drawing)
   | redraw(Slot, Drawing)
@@ -807,20 +817,25 @@ type Action =
   | redate(Slot, Slot)
   | reweigh(Slot, Doubt)
   | remove(Slot)
-  | cast(Slot, Cast)
-  | uncast(Slot)
+  | add_transect(Label, Transect)
+  | remove_transect(Label)
+  | add_cast(Slot, Cast)
+  | remove_cast(Slot)
   | crash
 
-type Actions = List<Action> where it.size <= 10
+type Actions = List<Action> where it.size <= 12
 
 // What the server last said of a transect's rates, and the crossings that it had then.
 data Served { seen: List<Seen>, body: Text }
 
-// What the server should have. Slot i is the shoreline "s{i}" or the transect "t{i}".
+// A transect, with the cast that it's part of.
+data Placed { line: Transect, cast: Slot? = none, served: Served? = none }
+
+// What the server should have. Slot i is the shoreline "s{i}" or the cast "c{i}".
 type Coast {
   shores: List<Shore?> = [none, none, none],
   casts: List<Cast?> = [none, none, none],
-  served: List<Served?> = [none, none, none],
+  transects: Map<Text, Placed> = Map(),
 }
 
 fn found_status(is_there: Bool, status: Int) -> Int {
@@ -855,26 +870,48 @@ fn Coast.act(edit self, action: Action) {
       expect reply.status() == found_status(@shores[slot] is not none, 204)
       @shores[slot] = none
     }
-    :cast(slot, it) => {
-      reply = put_line("t{slot}", it.from_x * square, 0, it.to.0 * square, it.to.1 * square)
-      expect reply.status() == match @casts[slot] {
+    :add_transect(label, it) => {
+      name = label.text()
+      reply = put_line(name, it.from_x * square, 0, it.to.0 * square, it.to.1 * square)
+      expect reply.status() == match @transects.get(name) {
         _ if it.to == (it.from_x, 0) => 400
-        some(earlier) => if earlier == it { 200 } else { 409 }
+        some(earlier) => if earlier.line == it { 200 } else { 409 }
         none => 201
       }
 
-      if reply.status() == 201 { @casts[slot] = it }
+      if reply.status() == 201 { @transects[name] = Placed { line: it } }
     }
-    :uncast(slot) => {
-      reply = anonymous().delete("/transects/t{slot}")
+    :remove_transect(label) => {
+      reply = anonymous().delete("/transects/{label.text()}")
+      expect reply.status() == found_status(@transects.has(label.text()), 204)
+      _ = @transects.swap_remove(label.text())
+      for slot in 0..@casts.size {
+        if not @transects.any((_, it) => it.cast == slot) { @casts[slot] = none }
+      }
+    }
+    :add_cast(slot, cast) => {
+      made = cast.transects("c{slot}")
+      reply = put_cast("c{slot}", cast.spacing * square, cast.length * square)
+      expect reply.status() == match @casts[slot] {
+        some(earlier) => if earlier == cast { 200 } else { 409 }
+        none => if made.any(((name, _)) => @transects.has(name)) { 409 } else { 201 }
+      }
+
+      if reply.status() == 201 {
+        @casts[slot] = cast
+        for (name, line) in made { @transects[name] = Placed { line, cast: slot } }
+      }
+    }
+    :remove_cast(slot) => {
+      reply = anonymous().delete("/casts/c{slot}")
       expect reply.status() == found_status(@casts[slot] is not none, 204)
       @casts[slot] = none
-      @served[slot] = none
+      @transects.retain((_, it) => it.cast != slot)
     }
     :crash => {
       kill()
       start([])
-      @served = [none, none, none]
+      for _, edit it in @transects { it.served = none }
     }
   }
 }
@@ -918,52 +955,73 @@ fn checked_crossings(reply: Reply, seen: [Seen]) -> List<Text> {
   if rows.is_empty() { [",,,,,"] } else { rows }
 }
 
-// Compares the sheet and every transect's replies with the model.
+// Compares the sheets, the casts and every transect's replies with the model.
 fn Coast.expect_agreement(edit self) {
   began = Clock.now()
   sheet = exported()
   ended = Clock.now()
   wait(1s)
 
-  var rows = List<Text>()
-  for slot in 0..@casts.size {
-    reply = rates_of("t{slot}")
-    cast = @casts[slot] else {
-      expect reply.status() == 404
-      continue
+  names = @transects.keys().sorted()
+  expect names_of("transects") == names
+  for slot in 0..=2 {
+    if not names.has("t{slot}") { expect rates_of("t{slot}").status() == 404 }
+  }
+
+  var rows = List<Text>(), cast_rows = List.filled(@casts.size, List<Text>())
+  for name in names {
+    reply = rates_of(name)
+    edit placed = @transects.get(name) else panic("it was just listed")
+    seen = placed.line.crossings(@shores)
+    first_cells = checked_rates(reply, seen)
+    for rest in checked_crossings(anonymous().get("/transects/{name}/crossings"), seen) {
+      rows.push("{name},{first_cells},{rest}")
     }
 
-    seen = cast.crossings(@shores)
-    first_cells = checked_rates(reply, seen)
-    for rest in checked_crossings(anonymous().get("/transects/t{slot}/crossings"), seen) {
-      rows.push("t{slot},{first_cells},{rest}")
+    if placed.cast is some(slot) {
+      (x, y) = (placed.line.from_x * square, placed.line.to.1 * square)
+      cast_rows[slot].push("{name},{x},{x},0,{x},{y},{first_cells}")
     }
 
     // The rates were kept if the crossings are the same, and otherwise the sheet worked them out.
-    if @served[slot] is some(earlier) and earlier.seen == seen {
+    if placed.served is some(earlier) and earlier.seen == seen {
       expect reply.body == earlier.body
     } else {
       expect time.parse(reply.text_at("computed_at")) is some(at) and began <= at <= ended
     }
 
-    @served[slot] = Served { seen, body: reply.body }
+    placed.served = Served { seen, body: reply.body }
   }
 
   expect sheet[1..] == rows
+  for slot, cast in @casts {
+    if cast is none {
+      expect anonymous().get("/casts/c{slot}").status() == 404
+    } else {
+      expect count_in_cast("c{slot}") == cast_rows[slot].size
+      expect cast_sheet("c{slot}") == cast_rows[slot]
+    }
+  }
 }
 
-test "the server agrees with a plain model" (initial: [Shore; 3], third: Cast, actions: Actions) {
+test "the server agrees with a plain model" (
+  initial: [Shore; 3],
+  third: Transect,
+  actions: Actions,
+) {
   set_time_limit(120s)
   with_server(() => {
     var coast = Coast {}
-    _ = put_baseline()
-    coast.act(:cast(0, Cast { from_x: 1, to: (1, 8) }))
+    put_points([(0, 0), (4 * square, 0)])
+    coast.act(:add_transect(:plain(0), Transect { from_x: 1, to: (1, 8) }))
+    coast.act(:add_cast(0, Cast { spacing: 3, length: 7 }))
     for slot, detail in [Detail.plain, :fine, :finest] {
       coast.act(:upload(slot, initial[slot], Drawing { detail, is_reversed: false }))
     }
 
-    coast.act(:cast(1, Cast { from_x: 4, to: (0, 8) }))
-    coast.act(:cast(2, third))
+    coast.act(:add_transect(:plain(1), Transect { from_x: 4, to: (0, 8) }))
+    coast.act(:add_transect(:plain(2), third))
+    coast.act(:add_cast(1, Cast { spacing: 5, length: 9 }))
     coast.expect_agreement()
 
     for action in actions {
@@ -989,7 +1047,7 @@ test "rates follow the model, whatever the shorelines' names and order" (shores:
       served.push(
         List
           .filled_by(5, x => {
-            seen = Cast { from_x: x, to: (2, 9) }.crossings(shores.map(it => some(it)))
+            seen = Transect { from_x: x, to: (2, 9) }.crossings(shores.map(it => some(it)))
             checked_rates(rates_of("t{x}"), seen)
           })
           .join("; ")

@@ -12,7 +12,23 @@ type Corner = (Across, Offshore)
 type Corners = List<Corner> where 2 <= it.size <= 7
 
 // A transect, from the baseline along y = 0. It may slant, or even lie along the baseline.
-pub data Cast { from_x: Across, to: Corner }
+pub data Transect { from_x: Across, to: Corner }
+
+type Spacing = Int where 1 <= it <= 5
+type Length = Int where 1 <= it <= 9
+
+// A cast to the left of a baseline that's four squares long.
+pub data Cast { spacing: Spacing, length: Length }
+
+// Returns its transects with their names.
+pub fn Cast.transects(self, name: Str) -> List<(Text, Transect)> {
+  var made = List<(Text, Transect)>()
+  for x in 0..=4 by @spacing {
+    made.push(("{name}-0000{made.size + 1}", Transect { from_x: x, to: (x, @length) }))
+  }
+
+  made
+}
 
 pub data Shore { period: Slot, doubt: Doubt, path: Corners }
 
@@ -48,7 +64,7 @@ pub fn date_of(period: Slot) -> Text { "{2000 + 4 * period}-01-01" }
 
 // How far along the transect it first meets the segment, from 0 to 1. Each answer is one division
 // of small whole numbers, so two are equal just if their places are.
-fn Cast.share_to(self, a: Corner, b: Corner) -> F64? {
+fn Transect.share_to(self, a: Corner, b: Corner) -> F64? {
   (dx, dy) = (@to.0 - @from_x, @to.1)
   (ax, ay, bx, by) = (a.0 - @from_x, a.1, b.0 - @from_x, b.1)
   turn = F64(dx * (by - ay) - dy * (bx - ax))
@@ -70,7 +86,7 @@ fn Cast.share_to(self, a: Corner, b: Corner) -> F64? {
 pub data Seen { slot: Int, period: Slot, doubt: Doubt, x: F64, y: F64, distance: F64 }
 
 // Returns the transect's crossings in order of slot, which is the order of their names.
-pub fn Cast.crossings(self, shores: [Shore?]) -> List<Seen> {
+pub fn Transect.crossings(self, shores: [Shore?]) -> List<Seen> {
   var seen = List<Seen>()
   for slot, it in shores {
     shore = it else continue

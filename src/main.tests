@@ -1348,3 +1348,79 @@ test "a cast's sheet that overlaps a correction and the cast's removal shows one
     expect rows == before or rows == after
   })
 }
+
+// Everything that's served about the casts and the transects, apart from when rates were worked
+// out.
+fn served_about_casts() -> List<Text> {
+  ["/casts", "/transects", "/rates.csv"].map(path => anonymous().get(path).body)
+}
+
+fn cast_or_remove_north(is_removal: Bool) -> Reply {
+  if is_removal { with_key("k").delete("/casts/north") } else { cast_north(with_key("k")) }
+}
+
+test "whatever fails, a cast is saved or removed whole with its key, or not at all" {
+  set_time_limit(120s)
+  is_removal = each(false, true)
+  with_server(() => {
+    survey_coast()
+    without = served_about_casts()
+    _ = cast_north()
+    whole = served_about_casts()
+    if not is_removal { _ = anonymous().delete("/casts/north") }
+
+    (before, changed) = if is_removal { (whole, without) } else { (without, whole) }
+    reply = simulate(() => cast_or_remove_north(is_removal))
+    after = served_about_casts()
+    expect after == changed or (after == before and reply.end is not :status(200 | 201 | 204))
+
+    // What has been served doesn't go back, and a retry is answered as a first try would be.
+    power_loss()
+    start([])
+    expect served_about_casts() == after
+    expect cast_or_remove_north(is_removal).status() == if is_removal { 204 } else { 201 }
+    expect served_about_casts() == changed
+  })
+}
+
+test "of two callers who want one transect's name at once, just one gets it" {
+  with_server(() => {
+    _ = put_baseline()
+    statuses = simulate(only: [], () => tasks.map_index(3, i => match i {
+      0 => cast_north().status()
+      1 => put_cast("north", 9000).status()
+      else => put_transect("north-00002", 100).status()
+    }))
+
+    expect statuses.sorted() == [201, 409, 409]
+    expect names_of("transects").size == 3 - (statuses.find(201) else panic("one succeeded"))
+  })
+}
+
+test "callers who cast, upload and remove at once leave no crossing or rate behind" {
+  with_server(() => {
+    survey_coast()
+    _ = put_cast("old", 6000)
+    _ = simulate(only: [], () => tasks.map_index(5, i => match i {
+      0 => expect cast_north().status() == 201
+      1 => expect upload("new", "2004-01-01", shore(900)).status() == 200
+      2 => expect anonymous().delete("/casts/old").status() is 204 | 404
+      else => expect anonymous().delete("/transects/old-0000{i - 2}").status() is 204 | 404
+    }))
+
+    expect names_of("casts") == ["north"] and names_of("transects").size == 5
+    for name in names_of("transects") { expect both_rates(name) == "100.00 100.00" }
+  })
+}
+
+test "a cast that races a new baseline is on the baseline that's left" {
+  with_server(() => {
+    _ = put_baseline()
+    (moved, cast) =
+      simulate(only: [], () => tasks.all(() => put_baseline(moved_baseline), () => cast_north()))
+    expect cast.status() == 201 and moved.status() is 204 | 409
+    y = if moved.status() == 204 { 50 } else { 0 }
+    expect anonymous().get("/baseline").int_at("points.0.y") == y
+    expect line_of("north-00002") == [5000, y, 5000, y + 9000]
+  })
+}

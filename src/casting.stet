@@ -64,6 +64,7 @@ fn Vector.nearest_point(self) -> Point? { Point { x: try rounded(@x), y: try rou
 // A baseline that has been measured. `distances` has how far along it each point is, in units.
 pub type Path { pub readonly points: List<Point>, distances: List<Integer> }
   claim @points.size >= 2 and @distances.size == @points.size
+  claim every distance in @distances { distance.value() >= 0 }
 
 pub fn Path.new(take points: List<Point>) -> Path {
   require points.size >= 2
@@ -79,6 +80,8 @@ pub fn Path.new(take points: List<Point>) -> Path {
 
 // How many transects start on it at this spacing, counting one at its very end.
 pub fn Path.transect_count(self, spacing_cm: Span) -> Int {
+  claim result >= 1
+
   spacings = divided(@distances[@distances.size - 1], units(spacing_cm))
   (spacings.to_int() else panic("a baseline's length fits in an Int")) + 1
 }

@@ -251,7 +251,7 @@ spec fn State.is_valid(self) -> Bool {
   }
 }
 
-pub proof fn new_state_is_valid() { claim State {}.is_valid() }
+pub proof fn new_state_is_valid() { claim State {}.is_valid() and State {}.has_valid_casts() }
 
 // What `is_valid` means on the map. A saved crossing may have come from a trace that has since been
 // corrected, but it's still the first place where today's trace meets the transect.
@@ -397,22 +397,25 @@ pub State is saved_state.Stored {
 
     is_in_step = casts.all_changes(before.casts, (cast, _, _) => after.is_in_step(cast))
       and transects.all_changes(before.transects, (_, was, now) => {
-        was?.station == now?.station
-          or ((if was?.station is some(it) { after.is_in_step(it.cast) } else { true })
-            and (if now?.station is some(it) { after.is_in_step(it.cast) } else { true }))
+        was?.station == now?.station or [was?.station, now?.station].all(station => {
+          cast = station?.cast else return true
+          after.is_in_step(cast)
+        })
       })
 
-    kept_in_step = tx.keeps_rule("a cast is there just while it has a transect", is_in_step)
-    proved require kept_in_step
+    tx.guard_rule("a cast is there just while it has a transect", is_in_step)
 
     if not tx.skips_proof {
       // The recorded crossings are exactly those of today's shorelines and transects.
       proved require if before.is_valid() { after.is_valid() }
 
-      // A transect is never moved.
+      // A cast is there just while it has a transect.
+      proved require if before.has_valid_casts() { after.has_valid_casts() }
+
+      // A transect is never moved, and never joins or leaves a cast.
       proved require every name: Text {
         if before.transects.row(name) is some(was) and transects.row(name) is some(now) {
-          now.line == was.line
+          now.line == was.line and now.station == was.station
         }
       }
 

@@ -3,6 +3,8 @@
 // A transect can be ten million times as long as the stretch of baseline that aims it, so a float's
 // error far along a baseline could move its end by centimetres. This counts in tiny whole units
 // instead, and no coordinate is out by 10^-20 cm before it's rounded.
+part casting_proofs
+
 import big { Integer }
 import json { Json }
 import ./geometry { Coordinate, Line, Point }
@@ -27,12 +29,16 @@ const min_chord = centimetre.sub_int(1 << 20)
 fn units(centimetres: Int) -> Integer { centimetre.mul_int(centimetres) }
 
 fn divided(amount: Integer, divisor: Integer) -> Integer {
+  claim if divisor.value() > 0 { is_floor(result.value(), amount.value(), divisor.value()) }
+
   (amount.div_rem_floor(divisor) else panic("nothing is divided by a length of 0")).quotient
 }
 
 // A half always goes up. If the two ends of a 100 km line could go different ways, it would be too
 // long for a transect.
 fn rounded(amount: Integer) -> Coordinate? {
+  claim if result is some(it) { is_nearest(it, amount) }
+
   Coordinate.of(try divided(amount.add(half_centimetre), centimetre).to_int())
 }
 
@@ -59,7 +65,26 @@ fn Vector.turned(self, side: Side) -> Vector {
 }
 
 // Returns none if it's outside the coordinates' range.
-fn Vector.nearest_point(self) -> Point? { Point { x: try rounded(@x), y: try rounded(@y) } }
+fn Vector.nearest_point(self) -> Point? {
+  claim if result is some(point) {
+    every a: Point {
+      every b: Point {
+        if @is_between(a, b) { point.is_near(a, b) }
+      }
+    }
+  }
+
+  point = Point { x: try rounded(@x), y: try rounded(@y) }
+  prove every a: Point {
+    every b: Point {
+      if @is_between(a, b) { point.is_near(a, b) }
+    }
+  } by {
+    nearest_is_near(self, point, a, b)
+  }
+
+  point
+}
 
 // A baseline that has been measured. `distances` has how far along it each point is, in units.
 pub type Path { pub readonly points: List<Point>, distances: List<Integer> }
@@ -68,6 +93,7 @@ pub type Path { pub readonly points: List<Point>, distances: List<Integer> }
 
 pub fn Path.new(take points: List<Point>) -> Path {
   require points.size >= 2
+  claim result.points == old points
 
   var distances: List<Integer> = [units(0)]
   for i in 1..points.size {
@@ -88,19 +114,41 @@ pub fn Path.transect_count(self, spacing_cm: Span) -> Int {
 
 // The place that's this many units along the path, stopping at its ends.
 fn Path.place_at(self, distance: Integer) -> Vector {
-  next = @distances.partition_point(it => it.compare(distance) <= 0)
-  if next == 0 { return Vector.of(@points[0]) }
-  from = Vector.of(@points[next - 1])
-  if next == @points.size { return from }
+  claim any i in 1..@points.size { result.is_between(@points[i - 1], @points[i]) }
 
-  step = Vector.of(@points[next]).minus(from)
+  next = @distances.partition_point(it => it.compare(distance) <= 0)
+  if next == 0 { return between(@points[0], @points[1], units(0), centimetre) }
+  if next == @points.size {
+    return between(@points[next - 2], @points[next - 1], centimetre, centimetre)
+  }
+
   reached = @distances[next - 1]
-  from.plus(step.scaled(distance.sub(reached), @distances[next].sub(reached)))
+  between(@points[next - 1], @points[next], distance.sub(reached), @distances[next].sub(reached))
+}
+
+// The place that's `part / whole` of the way from a to b.
+fn between(a: Point, b: Point, part: Integer, whole: Integer) -> Vector {
+  proved require 0 <= part.value() <= whole.value() and whole.value() > 0
+  claim result.is_between(a, b)
+
+  step = Vector.of(b).minus(Vector.of(a)).scaled(part, whole)
+  proof share_is_in_line(
+    b.x - a.x,
+    b.y - a.y,
+    centimetre.value(),
+    part.value(),
+    whole.value(),
+    step.x.value(),
+    step.y.value(),
+  )
+  Vector.of(a).plus(step)
 }
 
 // The transect that starts this far along. Returns none if its two baseline points are under a
 // centimetre apart, or its end is outside the coordinates' range.
 pub fn Path.line_at(self, along_cm: Int, settings: Settings) -> Line? {
+  claim if result is some(line) { line.start.is_along(@points) }
+
   along = units(along_cm)
   half = half_centimetre.mul_int(settings.smoothing_cm)
   chord = @place_at(along.add(half)).minus(@place_at(along.sub(half)))

@@ -96,7 +96,7 @@ fn walked(corners: Corners, distance: F64) -> (F64, F64, F64) {
   (x, y, left)
 }
 
-fn is_nearest(point: Point, x: F64, y: F64) -> Bool {
+fn is_rounded(point: Point, x: F64, y: F64) -> Bool {
   (F64(point.x) - x).abs() <= 0.500_001 and (F64(point.y) - y).abs() <= 0.500_001
 }
 
@@ -123,7 +123,7 @@ test "transects lie where a plain walk puts them" (
 
     line = found else continue
     reach = F64(if side == :left { length } else { -length }) / apart
-    expect is_nearest(line.start, x, y)
-    expect is_nearest(line.end, x - (y2 - y1) * reach, y + (x2 - x1) * reach)
+    expect is_rounded(line.start, x, y)
+    expect is_rounded(line.end, x - (y2 - y1) * reach, y + (x2 - x1) * reach)
   }
 }

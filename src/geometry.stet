@@ -195,6 +195,11 @@ pub fn Point.is_near(self, a: Point, b: Point) -> Bool {
     and min(a.y, b.y) - 1 <= @y <= max(a.y, b.y) + 1
 }
 
+// Whether it's near one of the segments that join these points.
+pub spec fn Point.is_along(self, points: [Point]) -> Bool {
+  any i in 1..points.size { @is_near(points[i - 1], points[i]) }
+}
+
 // A rectangle whose sides run along the axes.
 pub data Bounds { low: Point, high: Point }
 

@@ -83,6 +83,8 @@ pub fn State.set_baseline(edit self, take baseline: Baseline) {
 }
 
 fn Baseline.passes(self, point: Point) -> Bool {
+  claim result == point.is_along(@points)
+
   for i in 1..@points.size {
     if point.is_near(@points[i - 1], @points[i]) { return true }
   }

@@ -91,6 +91,11 @@ pub fn State.add_cast(edit self, cast: CastName, settings: Settings) -> Bool {
 fn State.plan_cast(self, cast: CastName, settings: Settings) -> List<Line> {
   claim if succeeds { 1 <= result.size <= max_transects - @transects.size() }
 
+  // Each could be sent by hand, since that's the one test that a Line's type doesn't make.
+  claim if succeeds {
+    @baseline() is some(baseline) and every line in result { line.start.is_along(baseline.points) }
+  }
+
   path = Path.new(@baseline_to_cast_from().points)
   count = path.transect_count(settings.spacing_cm)
   room = max_transects - @transects.size()

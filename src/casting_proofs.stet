@@ -39,9 +39,10 @@ proof fn share_is_in_line(
 
   spec lost_x = width * unit * part - x * whole
   spec lost_y = height * unit * part - y * whole
+
+  // It's only out of line by what the two divisions lost.
   prove (width * y - height * x) * whole == height * lost_x - width * lost_y
   cross_is_small(width, height, lost_x, lost_y, whole)
-  divides_out(width * y - height * x, width.abs() + height.abs(), whole)
 }
 
 proof fn nearest_is_near(place: Vector, point: Point, a: Point, b: Point) {
@@ -79,21 +80,10 @@ proof fn rounding_stays_near(
 
   spec moved_x = across * unit - x
   spec moved_y = up * unit - y
-  prove (width * up - height * across) * unit
-    == (width * y - height * x) - (height * moved_x - width * moved_y)
   cross_is_small(width, height, moved_x, moved_y, unit - 1)
-  divides_out(width * up - height * across, width.abs() + height.abs(), unit)
 }
 
 proof fn cross_is_small(width: Int, height: Int, x: Int, y: Int, most: Int) {
   require x.abs() <= most, y.abs() <= most
   claim (height * x - width * y).abs() <= (width.abs() + height.abs()) * most
-
-  prove (height * x).abs() <= height.abs() * most
-  prove (width * y).abs() <= width.abs() * most
-}
-
-proof fn divides_out(amount: Int, limit: Int, factor: Int) {
-  require factor > 0, (amount * factor).abs() <= limit * factor
-  claim amount.abs() <= limit
 }

@@ -18,21 +18,29 @@ It listens on `HOST` (127.0.0.1) and `PORT` (8080), and saves its data in the fo
     curl $url/transects/t1/rates
     curl $url/rates.csv
 
-Both of t1's rates are -20.00 cm a year.
+Both of t1's rates are -20.00 cm a year. To cast transects all along the baseline, and get a sheet to plot:
+
+    curl -X PUT $url/casts/north --json '{"spacing_cm":500,"length_cm":9000,"side":"left"}'
+    curl $url/casts/north/rates.csv
 
 | Route | What it does |
 |-|-|
 | `PUT`, `GET /baseline` | The baseline's `points`. It can't change while there's a transect. |
 | `PUT`, `GET`, `DELETE /transects/:name` | A transect's `start`, on the baseline, and its `end`. |
+| `PUT /casts/:name` | Casts transects along the baseline, from `spacing_cm`, `length_cm`, `side` and an optional `smoothing_cm`. |
+| `GET`, `DELETE /casts/:name` | Shows its settings and `transect_count`, or removes it with the transects that it still has. |
+| `GET /casts/:name/rates.csv` | A sheet with a row for each of those, in order along the baseline: where it lies, and its rates. |
 | `PUT /shorelines/:name?date=&uncertainty_cm=` | Adds a shoreline, or corrects it by replacing it. The body is CSV with columns `x` and `y`, and no empty line between two points. |
 | `PATCH /shorelines/:name` | Corrects its `date`, its `uncertainty_cm` or both. |
 | `GET`, `DELETE /shorelines/:name` | Shows or removes it. |
 | `GET /shorelines/:name/trace` | Its file, as it was uploaded. |
-| `GET /transects`, `GET /shorelines` | Lists by name, `?limit=` 100 at a time (up to 1,000). Pass a page's `next` as `?from=`. |
+| `GET /transects`, `GET /casts`, `GET /shorelines` | Lists by name, `?limit=` 100 at a time (up to 1,000). Pass a page's `next` as `?from=`. |
 | `GET /transects/:name/crossings` | Where each shoreline crosses, and how far from the transect's start, by date. |
 | `GET /transects/:name/rates` | Its `rates`, or null if it has none, and when they were worked out. |
 | `GET /rates.csv` | A sheet with a row for each crossing, beside its transect's rates. |
 | `GET /healthz` | Says that the service is up. |
+
+A cast starts a transect at every multiple of its spacing along the baseline, up to and including the end. Each runs to the `left` or `right`, as you walk from the baseline's first point with x east and y north. It's at a right angle to the line between the baseline's points half the smoothing before and after its start, and the smoothing defaults to the spacing. Its ends are then rounded to the nearest centimetre. The cast north names them north-00001, north-00002 and so on. They're ordinary transects, so you can remove one at a harbour, and the cast goes when its last one does.
 
 To make a write or an upload safe to retry, send an `idempotency-key` header. For a day, even across a restart, a repeat gets the first reply and changes nothing, and a different request under that key gets 409.
 
@@ -46,6 +54,13 @@ The regression is the least-squares slope of distance against time, with weights
 - Adding, correcting or removing a shoreline does just that, and alters no other shoreline. Once the request has been read, it's refused only if there's no such shoreline or there are already 1,000. The store can still refuse it, for lack of disk, memory or time, or because the trace files would pass their quota.
 - A transect never moves, and the baseline doesn't change while there's a transect.
 
+**Casts**
+- A new cast saves every transect that was worked out for it and no other, and never takes the total past 10,000. A refused one changes nothing. Working them out is only tested.
+- Each of them passes the test for starting on the baseline that one sent by hand has to. What's proved of crossings, rates and kept rates covers them too.
+- Removing a cast removes each transect that it still has, with its crossings. Once the request has been read, it's refused only if there's no such cast, or by the store.
+- Casting and removing leave the baseline, the shorelines and the other casts as they were, and every other transect with its crossings and its revision, and so its kept rates.
+- A cast is there just while it has a transect, and no transect joins or leaves a cast while it exists.
+
 **Rates**
 - A transect's rates are worked out from its saved crossings, and from no other transect's. Just one is picked for each date: the nearest, and of those at that place the least uncertain.
 - Neither rate depends on the shorelines' names, on the order in which they came, or on any crossing that doesn't count.
@@ -58,22 +73,25 @@ The regression is the least-squares slope of distance against time, with weights
 - Rates are kept and found only under the name and the revision that they were worked out for. `GET /transects/:name/rates` looks up the transect's revision, and works rates out only if none are kept under it.
 - Kept rates are dropped only once their transect has been revised or removed. There's at most one entry for a name, and 20,000 in all. Removed transects' entries make way when that's reached.
 
-The baseline rule, and that changed crossings get a new revision, are also checked on every change.
+The baseline rule, that changed crossings get a new revision, and that a cast is there just while it has a transect, are also checked on every change. That a cast transect's ends differ, by at most 100 km in x and in y, is checked as each is made.
 
 **Where the proofs stop.** They cover calls that return, and take the libraries' word for what the store's tables and a lock do. They end at the values that a handler passes in and gets back, so they don't cover reading a request or writing a reply. That no stale rate is served follows from the three points on kept rates, given that a request reads the store's latest data and that kept rates end with the process. That last step is only tested.
 
 ## What's only tested
 - That the regression uses every date, its arithmetic, the rounding of both rates, and how near they come to exact arithmetic.
 - What the replies and the sheet say, including each crossing's position. A plain model is compared with the crossings, the rates and the sheet, and with whether rates were kept, after each of a series of random changes. It has slanting transects, traces of thousands of points, and crashes.
-- Which names get a ' in the sheet. No real spreadsheet is tried.
+- How many transects a cast has, their names, where they lie, which refusal it gets, and what its sheet says. They're compared with a plain walk along drawn baselines, and 10,000 of them with 60-digit arithmetic. The random changes above include casts.
+- Which names get a ' in a sheet. No real spreadsheet is tried.
 - Reading trace files and refusing one with a gap, that a transect starts on the baseline, that a valid baseline or transect is accepted, and that adding or removing a transect leaves the other transects and the shorelines alone.
-- That a shoreline's file, crossings and rates change together or not at all through crashes and disk faults, and that callers can act at once.
+- That a shoreline's file, crossings and rates change together or not at all through crashes and disk faults, that a cast does too, and that callers can act at once.
 - That a refused or repeated upload changes nothing, and that every write honours its idempotency key. The compiler does check that no code calls the three functions, listed in package.stet, that are known to ignore it.
-- The largest inputs, by test/largest.py and, with ten million crossings, slow/full.sh.
+- The largest inputs, by test/largest.py and test/largest_cast.py and, with ten million crossings, slow/full.sh and slow/full_cast.sh.
 
 ## Memory
 Traces and crossings are all held in memory: about 1.6 MB for a trace of 100,000 points, and 50 MB for a million crossings with short names. Give the server twice what your data needs, which is about 5 GB at the quotas. Its limit is `STET_MEMORY`, or else the container's or the machine's memory.
 
 At three quarters of the limit, uploads get 507, and so can the removal of a large shoreline. To make room then, restart with a higher `STET_MEMORY`, such as 1300M in place of 1G, and remove shorelines.
+
+A cast is one change, and needs extra memory until it's saved or removed. For 10,000 transects across 50 traces of 100,000 points, a limit of 512M is enough with short names, and 1G with the longest. It takes about 4 s, and other writes wait for it.
 
 These figures are only measured by hand. With 10,000 transects and two shorelines, the server stays at about 27 MB through 200 corrections that are each followed by a download of the sheet.

@@ -42,7 +42,13 @@ spec fn State.has_valid_casts(self) -> Bool {
 }
 
 // Whether the cast has the transect that's `index` spacings along, on this line.
-spec fn State.has_cast(self, cast: CastName, settings: Settings, index: Int, line: Line) -> Bool {
+spec fn State.has_station(
+  self,
+  cast: CastName,
+  settings: Settings,
+  index: Int,
+  line: Line,
+) -> Bool {
   @transects.row(numbered_name(cast, index)) is some(transect)
     and transect.line == line
     and transect.station is some(station)
@@ -62,7 +68,7 @@ pub fn State.add_cast(edit self, cast: CastName, settings: Settings) -> Bool {
   // A new cast has every one of its transects, and no others.
   claim if succeeds and result and (old self).plan_cast(cast, settings) returns planned {
     @transects.size() == old @transects.size() + planned.size
-      and every index, line in planned { @has_cast(cast, settings, index, line) }
+      and every index, line in planned { @has_station(cast, settings, index, line) }
   }
 
   if @casts.get(cast) is some(saved) {
@@ -75,7 +81,7 @@ pub fn State.add_cast(edit self, cast: CastName, settings: Settings) -> Bool {
   @last_revision += 1
   for index, line in lines {
     invariant @transects.size() == old @transects.size() + index
-    invariant every i in 0..index { @has_cast(cast, settings, i, lines[i]) }
+    invariant every i in 0..index { @has_station(cast, settings, i, lines[i]) }
 
     name = numbered_name(cast, index)
     station = Station { cast, along_cm: index * settings.spacing_cm }
@@ -83,7 +89,7 @@ pub fn State.add_cast(edit self, cast: CastName, settings: Settings) -> Bool {
     @add_crossings(name, line)
   }
 
-  prove @has_cast(cast, settings, 0, lines[0]) and @is_in_cast(numbered_name(cast, 0), cast)
+  prove @has_station(cast, settings, 0, lines[0]) and @is_in_cast(numbered_name(cast, 0), cast)
   true
 }
 

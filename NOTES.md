@@ -18,11 +18,14 @@ None.
 12. A cast is saved or removed whole or not at all, and leaves every transect that isn't its own as it was, kept rates included.
 13. Every cast transect could have been sent by hand, and has the crossings and rates that it would have then.
 14. A cast is there just while it has a transect. A transect that was sent by hand is never part of one, whatever it's called.
+15. The crossings and rates for a span of dates are just those that there would be if only the shorelines dated inside it had been uploaded.
 
 ## Other rules
 - If one shoreline meets a transect several times, as around a spit, only the crossing nearest the transect's start is recorded.
 - If all of a transect's crossings share a date, no time has passed, so it has no rate.
 - Rates are kept in memory, so after a restart they're worked out again, and come out the same.
+- Rates for a span of dates are worked out for each request, even if the span holds every shoreline, so their `computed_at` is the time of that request. Asking for them leaves the kept rates alone.
+- A bad span gets 400 even if the transect or the cast is unknown. If both dates are bad, the reply names one of them.
 - There's one baseline for the whole service, and it's on land, so a positive rate is an advance.
 - There are no accounts, so anyone who can reach the service may change its data.
 - Touching counts as crossing. Where a shoreline runs along a transect, the crossing is where the overlap begins.
@@ -40,7 +43,7 @@ None.
 - A correction that leaves a crossing's place, date and uncertainty as they were leaves that transect's kept rates too.
 - Any valid date is accepted, even one in the future.
 - Positions, distances and rates are shown to two decimal places. Rates are worked out before that rounding.
-- In the sheet, a missing rate is blank, and a transect that nothing crosses has one row. A name that a spreadsheet would run, or turn into a number, a date or a time, gets a ' before it, as in '007 and 'Oct2012. Only English month names are known.
+- In the sheet, a missing rate is blank, and a transect that nothing crosses, or nothing in the span that was asked for, has one row. A name that a spreadsheet would run, or turn into a number, a date or a time, gets a ' before it, as in '007 and 'Oct2012. Only English month names are known.
 - A cast's sheet treats names and missing rates in the same way. Each sheet shows the data as it was when the download began, and a download is cut off after 20 minutes.
 - Sizes: a name has up to 100 bytes and no slash, a coordinate is within 100,000 km of 0, a transect spans up to 100 km in x and in y, and an uncertainty is from 1 cm to 100 km. A cast's name has up to 94 bytes, and its three numbers are from 10 cm to 100 km. Putting a cast with a longer name gets 400, and asking for one 404. The baseline has up to 10,000 points, and a trace up to 100,000 points and 100 columns in 8 MiB.
 - Quotas: 10,000 transects, 1,000 shorelines and 1 GiB of trace files. An upload that would pass that gets 403, even if it's a correction. The quotas allow more than a small machine's memory holds, and README.md says what to do when it's full.

@@ -159,8 +159,8 @@ test "a bad upload is refused, and leaves the old shoreline" {
 }
 
 // Returns each crossing's shoreline and distance, in the order that they're listed.
-fn crossings(transect: Str) -> List<Text> {
-  reply = anonymous().get("/transects/{transect}/crossings")
+fn crossings(transect: Str, query: Str = "") -> List<Text> {
+  reply = anonymous().get("/transects/{transect}/crossings{query}")
   List.filled_by(reply.int_at("crossings.size"), i => {
     "{reply.text_at("crossings.{i}.shoreline")} {reply.json_at("crossings.{i}.distance_cm")}"
   })
@@ -216,7 +216,9 @@ test "whatever fails, a correction is saved whole or not at all" {
   })
 }
 
-fn rates_of(transect: Str) -> Reply { anonymous().get("/transects/{transect}/rates") }
+fn rates_of(transect: Str, query: Str = "") -> Reply {
+  anonymous().get("/transects/{transect}/rates{query}")
+}
 
 fn end_point_rate(transect: Str) -> Text {
   rates_of(transect).json_at("rates.end_point_cm_per_year")
@@ -1422,5 +1424,105 @@ test "a cast that races a new baseline is on the baseline that's left" {
     y = if moved.status() == 204 { 50 } else { 0 }
     expect anonymous().get("/baseline").int_at("points.0.y") == y
     expect line_of("north-00002") == [5000, y, 5000, y + 9000]
+  })
+}
+
+// A beach that grew until 1980, and has lost ground since.
+fn survey_sixty_years() {
+  _ = put_baseline()
+  _ = cast_north()
+  _ = upload("a", "1960-06-01", shore(4000))
+  _ = upload("b", "1980-06-01", shore(5000))
+  _ = upload("c", "2000-06-01", shore(4600))
+  _ = upload("d", "2020-06-01", shore(3400), 50)
+}
+
+// Returns north-00001's count of crossings, and then its dates and both rates if it has any.
+fn north_rates(query: Str) -> Text {
+  reply = rates_of("north-00001", query)
+  count = reply.int_at("crossing_count")
+  if reply.json_at("rates") == "null" { return "{count}" }
+  dates = ["earliest", "latest"].map(field => reply.text_at("rates.{field}"))
+  rates = ["end_point", "weighted"].map(kind => reply.json_at("rates.{kind}_cm_per_year"))
+  "{count} {dates.join(" ")} {rates.join(" ")}"
+}
+
+test "a span's rates use only the shorelines that are dated inside it" {
+  with_server(() => {
+    survey_sixty_years()
+    expect north_rates("?since=1980-06-01") == "3 1980-06-01 2020-06-01 -40.00 -42.86"
+    expect north_rates("?until=2000-06-01") == "3 1960-06-01 2000-06-01 15.00 15.00"
+    expect north_rates("?since=1980-06-02&until=2030-01-01")
+      == "2 2000-06-01 2020-06-01 -60.00 -60.00"
+    expect north_rates("?until=2000-05-31") == "2 1960-06-01 1980-06-01 50.00 50.00"
+    expect north_rates("") == "4 1960-06-01 2020-06-01 -10.00 -18.55"
+    expect north_rates("?since=0001-01-01&until=9999-12-31") == north_rates("")
+  })
+}
+
+test "a span lists its own crossings, and has no rate unless they have two dates" {
+  with_server(() => {
+    survey_sixty_years()
+    one_day = "?since=1980-06-01&until=1980-06-01"
+    expect crossings("north-00002", one_day) == ["b 5000.00"] and north_rates(one_day) == "1"
+
+    _ = upload("bar", "1980-06-01", shore(7000))
+    expect crossings("north-00002", one_day) == ["b 5000.00", "bar 7000.00"]
+    expect north_rates(one_day) == "2"
+
+    for empty in ["?until=1960-05-31", "?since=1980-06-02&until=2000-05-31", "?since=2020-06-02"] {
+      expect crossings("north-00002", empty).is_empty() and north_rates(empty) == "0"
+    }
+  })
+}
+
+test "a span's rates are never kept, and leave the kept ones alone" {
+  with_server(() => {
+    survey_sixty_years()
+    recent = "?since=2000-01-01"
+    expect north_rates(recent) == "2 2000-06-01 2020-06-01 -60.00 -60.00"
+    expect north_rates("") == "4 1960-06-01 2020-06-01 -10.00 -18.55"
+    kept = rates_of("north-00001").body
+    wait(1m)
+
+    asked = Clock.now()
+    expect time.parse(rates_of("north-00001", recent).text_at("computed_at")) is some(at)
+      and at >= asked
+    expect rates_of("north-00001").body == kept
+    expect rates_of("north-00001", "?other=1&other=").body == kept
+
+    // A corrected date takes a shoreline into the span or out of it.
+    _ = correct("b", `{"date":"2000-06-01"}`)
+    _ = correct("c", `{"date":"1999-12-31"}`)
+    expect north_rates(recent) == "2 2000-06-01 2020-06-01 -80.00 -80.00"
+  })
+}
+
+test "a bad span gets 400 that names the parameter, and a good one finds nothing that's unknown" {
+  path = each("/transects/north-00001/rates", "/transects/north-00001/crossings")
+  with_server(() => {
+    survey_sixty_years()
+    unknown = path.replace("north", "south")
+    for (query, field) in [
+      ("since=1980", "since"),
+      ("since=", "since"),
+      ("since", "since"),
+      ("since=1980-6-1", "since"),
+      ("since=1980-06-01T00:00:00Z", "since"),
+      ("since=%ff", "since"),
+      ("since=1980-06-01&since=1980-06-01", "since"),
+      ("since=&since=1980-06-01", "since"),
+      ("since=2000-01-02&until=2000-01-01", "since"),
+      ("until=2001-02-29", "until"),
+      ("since=1980-06-01&until=", "until"),
+      ("until=1980-06-01&until=2000-06-01", "until"),
+    ] {
+      for refusal in [anonymous().get("{path}?{query}"), anonymous().get("{unknown}?{query}")] {
+        expect_refusal(refusal, 400, "bad_request", "{field}: ")
+        expect refusal.text_at("field") == field
+      }
+    }
+
+    expect anonymous().get("{unknown}?since=1980-06-01").status() == 404
   })
 }

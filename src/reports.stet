@@ -6,6 +6,7 @@ import time { Date }
 import server/http { Anyone, Request }
 import server/sheets
 import server/verbs { Verbs }
+import ./dates { SpanQuery, all_dates }
 import ./geometry { Line }
 import ./kept_rates
 import ./rates { Crossing, Hundredths, Uncertainty, rounded }
@@ -46,22 +47,26 @@ fn crossing_view(line: Line, shoreline: Str, crossing: Crossing) -> CrossingView
 
 data CrossingList is Json { crossings: List<CrossingView> }
 
-fn show_crossings(_: Anyone, request: Request, name: Name) -> CrossingList {
+fn show_crossings(_: Anyone, request: Request, name: Name, query: SpanQuery) -> CrossingList {
+  span = query.span()
   database.read(request, state => {
     line = error.found(state.transects.get(name)).line
-    crossings = state.crossings_of(name)
+    crossings = state.crossings_of(name, span)
     CrossingList {
       crossings: crossings.map(((shoreline, it)) => crossing_view(line, shoreline, it)),
     }
   })
 }
 
-fn show_rates(_: Anyone, name: Name) -> KeptRates {
+fn show_rates(_: Anyone, name: Name, query: SpanQuery) -> KeptRates {
   claim if succeeds {
-    any kept_rates.get(_, asked) returned kept { asked == name and kept == result }
+    any kept_rates.for_span(_, asked, span) returned found {
+      asked == name and span.since == query.since and span.until == query.until and found == result
+    }
   }
 
-  error.found(kept_rates.get(database.state(), name))
+  span = query.span()
+  error.found(kept_rates.for_span(database.state(), name, span))
 }
 
 // Without this, Excel shows letters outside ASCII wrongly.
@@ -163,7 +168,7 @@ fn export_sheet(_: Anyone, edit out: http.Stream) {
     for (name, transect) in state.transects.all().to_list() {
       kept = kept_rates.get(state, name) else panic("the transect was just listed")
       start = transect_cells(name, kept)
-      crossings = state.crossings_of(name)
+      crossings = state.crossings_of(name, all_dates)
       var rows = ""
       if crossings.is_empty() { rows.add(row(start, blanks(crossing_columns))) }
       for (shoreline, crossing) in crossings {

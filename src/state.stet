@@ -8,6 +8,7 @@ import server/attachments
 import server/saved_state { Tx }
 import server/store
 import ./casting { Path, Settings }
+import ./dates { DateSpan, all_dates }
 import ./geometry { Line, Point }
 import ./rates { Crossing, Rates, Uncertainty, are_alike }
 import ./trace { Trace }
@@ -339,15 +340,18 @@ pub fn State.has_superseded(self, name: Str, revision: Int) -> Bool {
   revision <= @last_revision and @transects.get(name)?.revision != revision
 }
 
-// Returns each of a transect's crossings with its shoreline's name, by date and then by name.
-pub fn State.crossings_of(self, transect: Str) -> List<(Text, Crossing)> {
-  claim result.size == @crossings.count_in(:under(transect))
-  claim @lists_crossings(transect, result) and is_in_order(result)
+// Returns each of a transect's crossings in the span with its shoreline's name, by date and then by
+// name.
+pub fn State.crossings_of(self, transect: Str, span: DateSpan) -> List<(Text, Crossing)> {
+  claim if span == all_dates { result.size == @crossings.count_in(:under(transect)) }
+  claim @lists_crossings(transect, span, result) and is_in_order(result)
 
   rows = @crossings.all().under(transect).to_list()
   var found = rows.map(((key, crossing)) => (key.1, crossing))
   prove every (key, crossing) in rows { key.0 == transect and @crossings.row(key) == crossing }
-  prove @lists_crossings(transect, found)
+  prove @lists_crossings(transect, all_dates, found)
+  found.retain(((_, crossing)) => span.has(crossing.date))
+  prove @lists_crossings(transect, span, found)
   prove every j in 0..found.size {
     every i in 0..j { found[i].0 < found[j].0 }
   }
@@ -356,20 +360,23 @@ pub fn State.crossings_of(self, transect: Str) -> List<(Text, Crossing)> {
   found
 }
 
-// Returns how many crossings a transect has, and their rates.
-pub fn State.work_out_rates(self, name: Str) -> (Int, Rates?) {
-  claim @has_rates(name, result.0, result.1)
+// Returns how many crossings a transect has in the span, and their rates.
+pub fn State.work_out_rates(self, name: Str, span: DateSpan) -> (Int, Rates?) {
+  claim @has_rates(name, span, result.0, result.1)
 
-  // Those that count are picked from every one of the transect's crossings, and from no other's.
+  claim result.0 == @crossings_of(name, span).size
+
+  // Those that count are picked from every one of those crossings, and from no others.
   claim if @transects.row(name) is some(transect) {
-    result.1 == rates.rates_of(transect.line, @crossings_of(name).map(((_, crossing)) => crossing))
+    result.1
+      == rates.rates_of(transect.line, @crossings_of(name, span).map(((_, crossing)) => crossing))
   }
 
   line = (@transects.get(name) else panic("the caller has found the transect")).line
-  listed = @crossings_of(name)
+  listed = @crossings_of(name, span)
   crossings = listed.map(((_, crossing)) => crossing)
   found = rates.rates_of(line, crossings)
-  proof listed_rates_are_saved_rates(self, name, line, listed, crossings, found)
+  proof listed_rates_are_saved_rates(self, name, span, line, listed, crossings, found)
   (crossings.size, found)
 }
 

@@ -1,52 +1,72 @@
 // What a transect's rates have to be, in terms of the saved crossings.
 part of state
 
-// Whether this is one of the transect's saved crossings, and the one that counts for its date.
-spec fn State.counts(self, transect: Text, crossing: Crossing) -> Bool {
-  (any name: Text { are_alike(@crossings.row((transect, name)), crossing) }) and every name: Text {
-    if @crossings.row((transect, name)) is some(other) { not rates.outranks(other, crossing) }
-  }
+// The pair's saved crossing, if it's dated inside the span.
+spec fn State.crossing_in(self, span: DateSpan, transect: Text, shoreline: Text) -> Crossing? {
+  crossing = try @crossings.row((transect, shoreline))
+  if span.has(crossing.date) { crossing } else { none }
 }
 
-spec fn State.has_two_dates(self, transect: Text) -> Bool {
+// Whether this is one of the transect's crossings in the span, and the one that counts for its
+// date.
+spec fn State.counts(self, transect: Text, span: DateSpan, crossing: Crossing) -> Bool {
+  (any name: Text { are_alike(@crossing_in(span, transect, name), crossing) })
+    and every name: Text {
+      if @crossing_in(span, transect, name) is some(other) { not rates.outranks(other, crossing) }
+    }
+}
+
+spec fn State.has_two_dates(self, transect: Text, span: DateSpan) -> Bool {
   any one: Text {
     any other: Text {
-      @crossings.row((transect, one)) is some(a)
-        and @crossings.row((transect, other)) is some(b)
+      @crossing_in(span, transect, one) is some(a)
+        and @crossing_in(span, transect, other) is some(b)
         and a.date != b.date
     }
   }
 }
 
-// Whether these are the count and the rates of all of the transect's saved crossings.
-pub spec fn State.has_rates(self, name: Text, count: Int, found: Rates?) -> Bool {
+// Whether these are the count and the rates of all of the transect's saved crossings in the span.
+pub spec fn State.has_rates(self, name: Text, span: DateSpan, count: Int, found: Rates?) -> Bool {
   transect = @transects.row(name) else return false
-  count == @crossings.count_in(:under(name))
+  (if span == all_dates { count == @crossings.count_in(:under(name)) })
     and (if count < 2 { found is none })
-    and (found is not none) == @has_two_dates(name)
-    and if found is some(it) { @has_end_points(name, transect.line, it) }
+    and (found is not none) == @has_two_dates(name, span)
+    and if found is some(it) { @has_end_points(name, span, transect.line, it) }
 }
 
 // Whether the end-point rate runs between the crossings that count on the earliest and the latest
-// dates.
-spec fn State.has_end_points(self, transect: Text, line: Line, found: Rates) -> Bool {
+// dates that the span has a crossing for.
+spec fn State.has_end_points(
+  self,
+  transect: Text,
+  span: DateSpan,
+  line: Line,
+  found: Rates,
+) -> Bool {
   (every name: Text {
-    if @crossings.row((transect, name)) is some(it) { found.earliest <= it.date <= found.latest }
+    if @crossing_in(span, transect, name) is some(it) { found.earliest <= it.date <= found.latest }
   })
     and any first: Crossing {
       any last: Crossing {
-        @counts(transect, first)
-          and @counts(transect, last)
+        @counts(transect, span, first)
+          and @counts(transect, span, last)
           and found.runs_between(line, first, last)
       }
     }
 }
 
-// Whether the list has the transect's saved crossings under their shorelines' names, and no others.
-spec fn State.lists_crossings(self, transect: Text, listed: [(Text, Crossing)]) -> Bool {
-  (every (name, crossing) in listed { @crossings.row((transect, name)) == crossing })
+// Whether the list has the transect's crossings in the span under their shorelines' names, and no
+// others.
+spec fn State.lists_crossings(
+  self,
+  transect: Text,
+  span: DateSpan,
+  listed: [(Text, Crossing)],
+) -> Bool {
+  (every (name, crossing) in listed { @crossing_in(span, transect, name) == crossing })
     and every name: Text {
-      if @crossings.row((transect, name)) is some(crossing) { listed.has((name, crossing)) }
+      if @crossing_in(span, transect, name) is some(crossing) { listed.has((name, crossing)) }
     }
 }
 
@@ -62,22 +82,23 @@ spec fn is_in_order(listed: [(Text, Crossing)]) -> Bool {
 proof fn listed_rates_are_saved_rates(
   state: State,
   name: Text,
+  span: DateSpan,
   line: Line,
   listed: [(Text, Crossing)],
   crossings: [Crossing],
   found: Rates?,
 ) {
-  require state.lists_crossings(name, listed)
+  require state.lists_crossings(name, span, listed)
   require crossings == listed.map(((_, crossing)) => crossing)
   require if found is some(it) {
     it.has_end_points(line, crossings)
       and every crossing in crossings { it.earliest <= crossing.date <= it.latest }
   }
 
-  claim if found is some(it) { state.has_end_points(name, line, it) }
+  claim if found is some(it) { state.has_end_points(name, span, line, it) }
 
   prove every it: Crossing {
-    if it.counts_among(crossings) { state.counts(name, it) }
+    if it.counts_among(crossings) { state.counts(name, span, it) }
   }
 }
 
@@ -96,19 +117,19 @@ spec fn State.covers(self, other: State, transect: Text) -> Bool {
 
 // No rate depends on what the shorelines are called, on how they came to be saved, or on a crossing
 // that's farther out than another of its date.
-pub proof fn same_shore_has_same_rates(one: State, other: State, transect: Text) {
+pub proof fn same_shore_has_same_rates(one: State, other: State, transect: Text, span: DateSpan) {
   require one.transects.row(transect) is some(cast)
     and other.transects.row(transect)?.line == cast.line
   require one.covers(other, transect), other.covers(one, transect)
-  claim if one.work_out_rates(transect) returns ours {
-    if other.work_out_rates(transect) returns theirs { ours.1 == theirs.1 }
+  claim if one.work_out_rates(transect, span) returns ours {
+    if other.work_out_rates(transect, span) returns theirs { ours.1 == theirs.1 }
   }
 
   if one.transects.row(transect) is some(cast) {
     rates.only_what_counts_matters(
       cast.line,
-      one.crossings_of(transect).map(((_, crossing)) => crossing),
-      other.crossings_of(transect).map(((_, crossing)) => crossing),
+      one.crossings_of(transect, span).map(((_, crossing)) => crossing),
+      other.crossings_of(transect, span).map(((_, crossing)) => crossing),
     )
   }
 }

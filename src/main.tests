@@ -347,7 +347,7 @@ fn rows_at(path: Str) -> List<Text> {
   csv.rows(anonymous().get(path).body, ',').map(row => row.join(","))
 }
 
-fn exported() -> List<Text> { rows_at("/rates.csv") }
+fn exported(query: Str = "") -> List<Text> { rows_at("/rates.csv{query}") }
 
 test "the sheet has every transect's crossings and rates, and blanks where there's no rate" {
   with_server(() => {
@@ -561,10 +561,16 @@ test "a sheet that overlaps a correction shows one moment, and brings no old rat
   with_server(() => {
     survey_coast()
     before = exported()
-    (sheet, kept) = simulate(only: [], () => tasks.all(exported, () => {
-      expect upload("new", "2004-01-01", shore(900)).status() == 200
-      rates_of("west").body
-    }))
+    (sheet, kept) = simulate(
+      only: [],
+      () => tasks.all(
+        () => exported(),
+        () => {
+          expect upload("new", "2004-01-01", shore(900)).status() == 200
+          rates_of("west").body
+        },
+      ),
+    )
 
     wait(1s)
     expect sheet == before or sheet == exported()
@@ -1273,7 +1279,9 @@ test "a cast keeps its transects when a shoreline changes, and takes no other ca
 }
 
 // Returns the rows below the header.
-fn cast_sheet(cast: Str) -> List<Text> { copy rows_at("/casts/{cast}/rates.csv")[1..] }
+fn cast_sheet(cast: Str, query: Str = "") -> List<Text> {
+  copy rows_at("/casts/{cast}/rates.csv{query}")[1..]
+}
 
 // Casts north between the uploads of two surveys. The second stops short of north-00003.
 fn survey_north() {
@@ -1499,7 +1507,12 @@ test "a span's rates are never kept, and leave the kept ones alone" {
 }
 
 test "a bad span gets 400 that names the parameter, and a good one finds nothing that's unknown" {
-  path = each("/transects/north-00001/rates", "/transects/north-00001/crossings")
+  path = each(
+    "/transects/north-00001/rates",
+    "/transects/north-00001/crossings",
+    "/rates.csv",
+    "/casts/north/rates.csv",
+  )
   with_server(() => {
     survey_sixty_years()
     unknown = path.replace("north", "south")
@@ -1519,10 +1532,53 @@ test "a bad span gets 400 that names the parameter, and a good one finds nothing
     ] {
       for refusal in [anonymous().get("{path}?{query}"), anonymous().get("{unknown}?{query}")] {
         expect_refusal(refusal, 400, "bad_request", "{field}: ")
-        expect refusal.text_at("field") == field
+        expect refusal.text_at("field") == field and not refusal.contains("crossing_count")
       }
     }
 
-    expect anonymous().get("{unknown}?since=1980-06-01").status() == 404
+    if unknown != path {
+      expect anonymous().get("{unknown}?since=1980-06-01").status() == 404
+    }
+  })
+}
+
+test "a cast's sheet for a span keeps its columns and every transect" {
+  with_server(() => {
+    survey_sixty_years()
+    expect rows_at("/casts/north/rates.csv?since=1960-01-01&until=1999-12-31") == [
+      rows_at("/casts/north/rates.csv")[0],
+      "north-00001,0,0,0,0,9000,2,1960-06-01,1980-06-01,50.00,50.00",
+      "north-00002,5000,5000,0,5000,9000,2,1960-06-01,1980-06-01,50.00,50.00",
+      "north-00003,10000,10000,0,10000,9000,2,1960-06-01,1980-06-01,50.00,50.00",
+    ]
+
+    _ = upload("cove", "2024-06-01", shore(3000, 0, 200))
+    expect cast_sheet("north", "?since=2021-01-01") == [
+      "north-00001,0,0,0,0,9000,1,,,,",
+      "north-00002,5000,5000,0,5000,9000,0,,,,",
+      "north-00003,10000,10000,0,10000,9000,0,,,,",
+    ]
+  })
+}
+
+test "the sheet for a span has just its crossings, and keeps its columns and every transect" {
+  with_server(() => {
+    survey_sixty_years()
+    expect exported("?since=2000-01-01") == [
+      exported()[0],
+      "north-00001,2,2000-06-01,2020-06-01,-60.00,-60.00,c,2000-06-01,100,0.00,4600.00,4600.00",
+      "north-00001,2,2000-06-01,2020-06-01,-60.00,-60.00,d,2020-06-01,50,0.00,3400.00,3400.00",
+      "north-00002,2,2000-06-01,2020-06-01,-60.00,-60.00,c,2000-06-01,100,5000.00,4600.00,4600.00",
+      "north-00002,2,2000-06-01,2020-06-01,-60.00,-60.00,d,2020-06-01,50,5000.00,3400.00,3400.00",
+      "north-00003,2,2000-06-01,2020-06-01,-60.00,-60.00,c,2000-06-01,100,10000.00,4600.00,4600.00",
+      "north-00003,2,2000-06-01,2020-06-01,-60.00,-60.00,d,2020-06-01,50,10000.00,3400.00,3400.00",
+    ]
+
+    _ = upload("cove", "2024-06-01", shore(3000, 0, 200))
+    expect exported("?since=2021-01-01")[1..] == [
+      "north-00001,1,,,,,cove,2024-06-01,100,0.00,3000.00,3000.00",
+      "north-00002,0,,,,,,,,,,",
+      "north-00003,0,,,,,,,,,,",
+    ]
   })
 }

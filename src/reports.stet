@@ -6,7 +6,7 @@ import time { Date }
 import server/http { Anyone, Request }
 import server/sheets
 import server/verbs { Verbs }
-import ./dates { SpanQuery, all_dates }
+import ./dates { SpanQuery }
 import ./geometry { Line }
 import ./kept_rates
 import ./rates { Crossing, Hundredths, Uncertainty, rounded }
@@ -158,17 +158,18 @@ fn row(start: [Text], rest: [Text] = []) -> Text {
   writer.take_text()
 }
 
-// A row for each crossing, which repeats its transect's rates. A transect that nothing crosses
+// A row for each crossing in the span, which repeats its transect's rates. A transect that has none
 // still gets a row. The sheet shows the data at one moment, and is sent a transect at a time, since
 // it can have ten million rows.
-fn export_sheet(_: Anyone, edit out: http.Stream) {
+fn export_sheet(_: Anyone, edit out: http.Stream, query: SpanQuery) {
+  span = query.span()
   state = database.state()
   out.send_with(http.bytes(200, sheets.content_type, []).as_attachment("rates.csv"), body => {
     body.add(byte_order_mark + row(transect_columns + rate_columns, crossing_columns))
     for (name, transect) in state.transects.all().to_list() {
-      kept = kept_rates.get(state, name) else panic("the transect was just listed")
+      kept = kept_rates.for_span(state, name, span) else panic("the transect was just listed")
       start = transect_cells(name, kept)
-      crossings = state.crossings_of(name, all_dates)
+      crossings = state.crossings_of(name, span)
       var rows = ""
       if crossings.is_empty() { rows.add(row(start, blanks(crossing_columns))) }
       for (shoreline, crossing) in crossings {
@@ -181,7 +182,8 @@ fn export_sheet(_: Anyone, edit out: http.Stream) {
 }
 
 // A row for each transect that the cast still has, in order along the baseline, at one moment.
-fn export_cast_sheet(_: Anyone, edit out: http.Stream, name: CastName) {
+fn export_cast_sheet(_: Anyone, edit out: http.Stream, name: CastName, query: SpanQuery) {
+  span = query.span()
   state = database.state()
   if not state.casts.has(name) { fail error.not_found() }
   out.send_with(http.bytes(200, sheets.content_type, []).as_attachment("{name}.csv"), body => {
@@ -190,7 +192,8 @@ fn export_cast_sheet(_: Anyone, edit out: http.Stream, name: CastName) {
     body.add_now(byte_order_mark + row(station_columns + rate_columns))
     for (transect_name, transect) in state.transects_of(name) {
       station = transect.station else panic("the transect was found by its station")
-      kept = kept_rates.get(state, transect_name) else panic("the transect was just listed")
+      kept =
+        kept_rates.for_span(state, transect_name, span) else panic("the transect was just listed")
       body.add(row(station_cells(transect_name, station.along_cm, transect.line, kept)))
     }
   })

@@ -7,7 +7,9 @@ import server/scenarios {
   Reply, TestClient, anonymous, count_files_containing, kill, move_clock, power_loss,
   set_disk_fault, start, wait,
 }
-import ./model { Cast, Detail, Doubt, Drawing, Seen, Shore, Slot, Transect, date_of, square }
+import ./model {
+  Cast, Detail, Doubt, Drawing, Seen, Shore, Slot, Transect, Window, date_of, square,
+}
 
 with scenarios
 
@@ -839,6 +841,11 @@ data Served { seen: List<Seen>, body: Text }
 // A transect, with the cast that it's part of.
 data Placed { line: Transect, cast: Slot? = none, served: Served? = none }
 
+fn Placed.cast_row(self, name: Str, last_cells: Str) -> Text {
+  (x, y) = (@line.from_x * square, @line.to.1 * square)
+  "{name},{x},{x},0,{x},{y},{last_cells}"
+}
+
 // What the server should have. Slot i is the shoreline "s{i}" or the cast "c{i}".
 type Coast {
   shores: List<Shore?> = [none, none, none],
@@ -986,10 +993,7 @@ fn Coast.expect_agreement(edit self) {
       rows.push("{name},{first_cells},{rest}")
     }
 
-    if placed.cast is some(slot) {
-      (x, y) = (placed.line.from_x * square, placed.line.to.1 * square)
-      cast_rows[slot].push("{name},{x},{x},0,{x},{y},{first_cells}")
-    }
+    if placed.cast is some(slot) { cast_rows[slot].push(placed.cast_row(name, first_cells)) }
 
     // The rates were kept if the crossings are the same, and otherwise the sheet worked them out.
     if placed.served is some(earlier) and earlier.seen == seen {
@@ -1012,10 +1016,32 @@ fn Coast.expect_agreement(edit self) {
   }
 }
 
+// Compares all four routes' answers for a span with a model that has only the span's shores.
+fn Coast.expect_agreement_in(self, window: Window) {
+  (query, shores) = (window.query(), window.uploads(@shores))
+  var rows = List<Text>(), cast_rows = List.filled(@casts.size, List<Text>())
+  for name in @transects.keys().sorted() {
+    placed = @transects.get(name) else panic("it was just listed")
+    seen = placed.line.crossings(shores)
+    first_cells = checked_rates(rates_of(name, query), seen)
+    for rest in checked_crossings(anonymous().get("/transects/{name}/crossings{query}"), seen) {
+      rows.push("{name},{first_cells},{rest}")
+    }
+
+    if placed.cast is some(slot) { cast_rows[slot].push(placed.cast_row(name, first_cells)) }
+  }
+
+  expect exported(query)[1..] == rows
+  for slot, cast in @casts {
+    if cast is not none { expect cast_sheet("c{slot}", query) == cast_rows[slot] }
+  }
+}
+
 test "the server agrees with a plain model" (
   initial: [Shore; 3],
   third: Transect,
   actions: Actions,
+  window: Window,
 ) {
   set_time_limit(120s)
   with_server(() => {
@@ -1031,9 +1057,11 @@ test "the server agrees with a plain model" (
     coast.act(:add_transect(:plain(2), third))
     coast.act(:add_cast(1, Cast { spacing: 5, length: 9 }))
     coast.expect_agreement()
+    coast.expect_agreement_in(window)
 
     for action in actions {
       coast.act(action)
+      coast.expect_agreement_in(window)  // First, so that any rates that it kept would be noticed.
       coast.expect_agreement()
     }
   })
@@ -1580,5 +1608,55 @@ test "the sheet for a span has just its crossings, and keeps its columns and eve
       "north-00002,0,,,,,,,,,,",
       "north-00003,0,,,,,,,,,,",
     ]
+  })
+}
+
+// What the four routes say, apart from when rates were worked out.
+fn reports(query: Str) -> List<Text> {
+  var said = exported(query) + cast_sheet("north", query)
+  for name in names_of("transects") {
+    said.push(anonymous().get("/transects/{name}/crossings{query}").body)
+    said.extend(["crossing_count", "rates"].map(field => rates_of(name, query).json_at(field)))
+  }
+
+  said
+}
+
+test "a span's answers are those that are left once the other shorelines are removed" (
+  shores: [Shore; 7],
+  window: Window,
+) {
+  set_time_limit(120s)
+  with_server(() => {
+    put_points([(0, 0), (4 * square, 0)])
+    expect put_cast("north", 2 * square, 9 * square).status() == 201
+    expect put_line("slant", 0, 0, 4 * square, 9 * square).status() == 201
+    for i, it in shores {
+      expect upload("s{i}", date_of(it.period), it.file(plainly), it.doubt).status() == 201
+    }
+
+    for_span = reports(window.query())
+    for i, it in window.uploads(shores.map(it => some(it))) {
+      if it is none {
+        expect anonymous().delete("/shorelines/s{i}").status() == 204
+      }
+    }
+
+    expect reports("") == for_span
+  })
+}
+
+test "callers who ask for different spans as a date is corrected each get their own, at one moment" {
+  with_server(() => {
+    survey_sixty_years()
+    _ = simulate(only: [], () => tasks.map_index(4, i => match i {
+      0 => expect correct("b", `{"date":"2000-06-01"}`).status() == 200
+      1 => expect north_rates("?until=1999-12-31") is "2 1960-06-01 1980-06-01 50.00 50.00" | "1"
+      2 => expect north_rates("").starts_with("4 1960-06-01 2020-06-01 -10.00 ")
+      else => expect exported("?since=2000-01-01")[1..].size is 6 | 9
+    }))
+
+    expect north_rates("?until=1999-12-31") == "1"
+    expect north_rates("") == north_rates("?since=1960-06-01")
   })
 }

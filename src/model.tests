@@ -62,6 +62,48 @@ pub fn Shore.file(self, drawing: Drawing) -> Text {
 // Periods are four years apart, which is a whole number of average years.
 pub fn date_of(period: Slot) -> Text { "{2000 + 4 * period}-01-01" }
 
+// An end of a span, on or beside the date of a period.
+pub type Day = before(Slot) | on(Slot) | after(Slot)
+
+fn Day.text(self) -> Text {
+  match self {
+    :before(period) => "{1999 + 4 * period}-12-31"
+    :on(period) => date_of(period)
+    :after(period) => "{2000 + 4 * period}-01-02"
+  }
+}
+
+// A span of dates. Its ends are put in order, so every one is valid.
+pub type Window = from(Day) | to(Day) | between(Day, Day)
+
+fn Window.ends(self) -> (Text?, Text?) {
+  match self {
+    :from(day) => (day.text(), none)
+    :to(day) => (none, day.text())
+    :between(one, other) => {
+      days = [one.text(), other.text()].sorted()
+      (days[0], days[1])
+    }
+  }
+}
+
+pub fn Window.query(self) -> Text {
+  (since, until) = @ends()
+  parts = [since.map(day => "since={day}"), until.map(day => "until={day}")]
+  "?" + parts.filter_map(part => part).join("&")
+}
+
+// The shores that there would be if only those dated inside it had been uploaded.
+pub fn Window.uploads(self, shores: [Shore?]) -> List<Shore?> {
+  (since, until) = @ends()
+  shores.map(it => {
+    date = date_of((try it).period)
+    if since is some(first) and date < first { return none }
+    if until is some(last) and date > last { return none }
+    it
+  })
+}
+
 // How far along the transect it first meets the segment, from 0 to 1. Each answer is one division
 // of small whole numbers, so two are equal just if their places are.
 fn Transect.share_to(self, a: Corner, b: Corner) -> F64? {

@@ -6,7 +6,7 @@ import time { Date }
 import server/http { Anyone, Request }
 import server/sheets
 import server/verbs { Verbs }
-import ./dates { SpanQuery }
+import ./dates { SpanQuery, all_dates }
 import ./geometry { Line }
 import ./kept_rates
 import ./rates { Crossing, Hundredths, Uncertainty, rounded }
@@ -165,7 +165,10 @@ fn export_sheet(_: Anyone, edit out: http.Stream, query: SpanQuery) {
   span = query.span()
   state = database.state()
   out.send_with(http.bytes(200, sheets.content_type, []).as_attachment("rates.csv"), body => {
-    body.add(byte_order_mark + row(transect_columns + rate_columns, crossing_columns))
+    // The CPU limit starts again whenever bytes are sent. A span can leave out so many crossings
+    // that finding a first buffer's worth of rows would use it up.
+    header = byte_order_mark + row(transect_columns + rate_columns, crossing_columns)
+    if span == all_dates { body.add(header) } else { body.add_now(header) }
     for (name, transect) in state.transects.all().to_list() {
       kept = kept_rates.for_span(state, name, span) else panic("the transect was just listed")
       start = transect_cells(name, kept)

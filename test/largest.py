@@ -25,19 +25,22 @@ def trace(n, points):
     return "x,y\n" + "".join(f"{WEST + i * WIDTH // (points - 1)},{y}\n" for i in range(points))
 
 
+def date_of(n):
+    return datetime.date(2000, 1, 1) + datetime.timedelta(4 * n)
+
+
 def upload(n, file, expect=201, key=None):
-    date = datetime.date(2000, 1, 1) + datetime.timedelta(4 * n)
-    call("PUT", f"/shorelines/s{n}?date={date}&uncertainty_cm={n + 1}", file, expect, key=key)
+    call("PUT", f"/shorelines/s{n}?date={date_of(n)}&uncertainty_cm={n + 1}", file, expect, key=key)
 
 
-def check_sheet():
+def check_sheet(query="", shorelines=SHORELINES):
     rows = 0
-    sheet = call("GET", "/rates.csv")
+    sheet = call("GET", f"/rates.csv{query}")
     next(sheet)
     for row in sheet:
         rows += 1
         assert b",730.50,730.50," in row, row
-    assert rows == TRANSECTS * SHORELINES, rows
+    assert rows == TRANSECTS * shorelines, rows
 
 
 server = start()
@@ -88,6 +91,17 @@ try:
     kept = call("GET", "/transects/t0/rates").read()
     check_sheet()
     step("the sheet")
+
+    span = f"?since={date_of(1)}&until={date_of(SHORELINES - 2)}"
+    assert json.load(call("GET", f"/transects/t0/rates{span}"))["crossing_count"] == SHORELINES - 2
+    assert len(json.load(call("GET", f"/transects/t0/crossings{span}"))["crossings"]) == SHORELINES - 2
+    check_sheet(span, SHORELINES - 2)
+    step("a long span")
+
+    # This has the most crossings to pass over for each byte that's sent.
+    rows = call("GET", f"/rates.csv?since={date_of(SHORELINES)}").read().splitlines()[1:]
+    assert rows == [f"{name},0,,,,,,,,,,".encode() for name in sorted(f"t{i}" for i in range(TRANSECTS))]
+    step("a span with no shoreline")
 
     # New connections reach different cores, which all have to have the same kept rates.
     assert all(call("GET", "/transects/t0/rates").read() == kept for _ in range(50))

@@ -55,8 +55,8 @@ def upload(n):
     call("PUT", f"/shorelines/{n:s>100}?date={date}&uncertainty_cm=100", file, 201)
 
 
-def check_sheet(shorelines):
-    rows = list(csv.reader(io.StringIO(call("GET", f"{CAST}/rates.csv").read().decode())))[1:]
+def check_sheet(shorelines, query=""):
+    rows = list(csv.reader(io.StringIO(call("GET", f"{CAST}/rates.csv{query}").read().decode())))[1:]
     assert len(rows) == TRANSECTS, len(rows)
     for i, row in enumerate(rows):
         assert row[:2] == [f"{NAME}-{i + 1:05}", str(i * SPACING)], row
@@ -105,6 +105,10 @@ try:
 
     check_sheet(SHORELINES + LATER)
     step("its sheet")
+
+    check_sheet(SHORELINES + LATER - 1, "?since=2000-01-02")
+    check_sheet(2, "?until=2000-01-05")
+    step("its sheets for a long span and a short one")
 
     # With many more crossings, whether the removal runs out of time depends on the machine.
     if not LATER:

@@ -134,6 +134,102 @@ pub proof fn same_shore_has_same_rates(one: State, other: State, transect: Text,
   }
 }
 
+// Whether this has just those of `all`'s shorelines that are dated inside the span, as they are
+// there. It doesn't use `DateSpan.has`, so that it checks that too.
+spec fn State.has_only_span(self, all: State, span: DateSpan) -> Bool {
+  every name: Text {
+    if all.shorelines.row(name) is some(shoreline)
+        and (if span.since is some(since) { since <= shoreline.date })
+        and (if span.until is some(until) { shoreline.date <= until }) {
+      identical(@shorelines.row(name), shoreline)
+    } else {
+      @shorelines.row(name) is none
+    }
+  }
+}
+
+// A span's crossings and rates are those that there would be if only its shorelines had been
+// uploaded.
+pub proof fn span_is_as_if_uploaded_alone(all: State, only: State, transect: Text, span: DateSpan) {
+  require all.is_valid(), only.is_valid(), only.has_only_span(all, span)
+  require all.transects.row(transect) is some(cast)
+    and only.transects.row(transect)?.line == cast.line
+
+  spec asked = all.crossings_of(transect, span)
+  spec alone = only.crossings_of(transect, all_dates)
+  claim asked.size == alone.size
+  claim every i in 0..asked.size {
+    asked[i].0 == alone[i].0 and are_alike(asked[i].1, alone[i].1)
+  }
+
+  claim if all.work_out_rates(transect, span) returns ours {
+    if only.work_out_rates(transect, all_dates) returns theirs { ours == theirs }
+  }
+
+  prove every name: Text {
+    are_alike(all.crossing_in(span, transect, name), only.crossing_in(all_dates, transect, name))
+  } by {
+    saved_crossings_match(all, only, transect, name, span)
+  }
+
+  alike_lists_match(asked, alone)
+  if all.transects.row(transect) is some(cast) {
+    rates.only_what_counts_matters(
+      cast.line,
+      asked.map(((_, crossing)) => crossing),
+      alone.map(((_, crossing)) => crossing),
+    )
+  }
+}
+
+proof fn saved_crossings_match(
+  all: State,
+  only: State,
+  transect: Text,
+  name: Text,
+  span: DateSpan,
+) {
+  require all.is_recorded_right(transect, name), only.is_recorded_right(transect, name)
+  require only.has_only_span(all, span)
+  require all.transects.row(transect) is some(cast)
+    and only.transects.row(transect)?.line == cast.line
+  claim are_alike(
+    all.crossing_in(span, transect, name),
+    only.crossing_in(all_dates, transect, name),
+  )
+
+  if all.transects.row(transect) is some(cast) and only.shorelines.row(name) is some(shore) {
+    prove identical(all.shorelines.row(name), shore)
+    both_alike(
+      all.crossings.row((transect, name)),
+      only.crossings.row((transect, name)),
+      crossing_of(cast.line, shore),
+    )
+  }
+}
+
+proof fn both_alike(one: Crossing?, other: Crossing?, third: Crossing?) {
+  require are_alike(one, third), are_alike(other, third)
+  claim are_alike(one, other)
+}
+
+spec fn has_all_alike(listed: [(Text, Crossing)], others: [(Text, Crossing)]) -> Bool {
+  every other in others {
+    any it in listed { it.0 == other.0 and are_alike(it.1, other.1) }
+  }
+}
+
+proof fn alike_lists_match(one: [(Text, Crossing)], other: [(Text, Crossing)]) {
+  require is_in_order(one), is_in_order(other), has_all_alike(one, other), has_all_alike(other, one)
+  claim one.size == other.size
+  claim every i in 0..one.size { one[i].0 == other[i].0 and are_alike(one[i].1, other[i].1) }
+
+  if one.size > 0 and other.size > 0 {
+    prove one[0].0 == other[0].0 and are_alike(one[0].1, other[0].1)
+    alike_lists_match(one[1..], other[1..])
+  }
+}
+
 spec fn State.has_same_crossings(self, other: State, name: Text) -> Bool {
   @transects.row(name) == other.transects.row(name) and every shoreline: Text {
     @crossings.row((name, shoreline)) == other.crossings.row((name, shoreline))

@@ -199,7 +199,6 @@ proof fn saved_crossings_match(
   )
 
   if all.transects.row(transect) is some(cast) and only.shorelines.row(name) is some(shore) {
-    prove identical(all.shorelines.row(name), shore)
     both_alike(
       all.crossings.row((transect, name)),
       only.crossings.row((transect, name)),
@@ -224,10 +223,7 @@ proof fn alike_lists_match(one: [(Text, Crossing)], other: [(Text, Crossing)]) {
   claim one.size == other.size
   claim every i in 0..one.size { one[i].0 == other[i].0 and are_alike(one[i].1, other[i].1) }
 
-  if one.size > 0 and other.size > 0 {
-    prove one[0].0 == other[0].0 and are_alike(one[0].1, other[0].1)
-    alike_lists_match(one[1..], other[1..])
-  }
+  if one.size > 0 and other.size > 0 { alike_lists_match(one[1..], other[1..]) }
 }
 
 spec fn State.has_same_crossings(self, other: State, name: Text) -> Bool {

@@ -23,6 +23,16 @@ Both of t1's rates are -20.00 cm a year. To cast transects all along the baselin
     curl -X PUT $url/casts/north --json '{"spacing_cm":500,"length_cm":9000,"side":"left"}'
     curl $url/casts/north/rates.csv
 
+To use only the shorelines from a span of dates, such as before and after a seawall was built:
+
+    printf 'x,y\n0,4200\n1000,4400\n' > 2010.csv
+    curl -T 2010.csv "$url/shorelines/seawall?date=2010-06-01&uncertainty_cm=100"
+    curl "$url/transects/t1/rates?until=2010-06-01"
+    curl "$url/transects/t1/rates?since=2010-06-01"
+    curl "$url/casts/north/rates.csv?since=2010-06-01&until=2020-12-31"
+
+t1 grew by 20.00 cm a year until 2010, and has lost 59.99 a year since.
+
 | Route | What it does |
 |-|-|
 | `PUT`, `GET /baseline` | The baseline's `points`. It can't change while there's a transect. |
@@ -39,6 +49,8 @@ Both of t1's rates are -20.00 cm a year. To cast transects all along the baselin
 | `GET /transects/:name/rates` | Its `rates`, or null if it has none, and when they were worked out. |
 | `GET /rates.csv` | A sheet with a row for each crossing, beside its transect's rates. |
 | `GET /healthz` | Says that the service is up. |
+
+A transect's crossings and rates, and both sheets, take `?since=` and `?until=`. Both days are inside the span, and either may be left out. `earliest` and `latest` are still the dates of crossings, and a sheet still has every transect. A date that's empty, invalid or given twice gets 400, and so does a `since` that's after `until`.
 
 A cast starts a transect at every multiple of its spacing along the baseline, up to and including the end. Each runs to the `left` or `right`, as you walk from the baseline's first point with x east and y north. It's at a right angle to the line between the baseline's points half the smoothing before and after its start, and the smoothing defaults to the spacing. Its ends are then rounded to the nearest centimetre. The cast north names them north-00001, north-00002 and so on. They're ordinary transects, so you can remove one at a harbour, and the cast goes when its last one does.
 
@@ -68,9 +80,14 @@ The regression is the least-squares slope of distance against time, with weights
 - The end-point rate runs from the crossing that counts on the earliest date to the one that counts on the latest.
 - Before it's rounded, that rate is within 0.001 cm a year of a separately written floating-point formula, and its sign never contradicts the two distances.
 
+**Spans of dates**
+- A span's crossings, their order, their count and their rates are those that there would be if only the shorelines dated inside it had been uploaded. What's proved of rates holds of the crossings in a span too.
+- `GET /transects/:name/rates` gives the rates for the span that it was asked for. That the list of crossings and the sheets do is only tested.
+- A span's rates are never kept, and never taken from the kept ones.
+
 **Kept rates**
 - Each transect has a revision. It changes just when a crossing comes or goes, or changes its place, date or uncertainty. A name and a revision never stand for two different lines or sets of crossings.
-- Rates are kept and found only under the name and the revision that they were worked out for. `GET /transects/:name/rates` looks up the transect's revision, and works rates out only if none are kept under it.
+- Rates are kept and found only under the name and the revision that they were worked out for. Without a span, `GET /transects/:name/rates` looks up the transect's revision, and works rates out only if none are kept under it.
 - Kept rates are dropped only once their transect has been revised or removed. There's at most one entry for a name, and 20,000 in all. Removed transects' entries make way when that's reached.
 
 The baseline rule, that changed crossings get a new revision, and that a cast is there just while it has a transect, are also checked on every change. That a cast transect's ends differ, by at most 100 km in x and in y, is checked as each is made.
@@ -81,6 +98,7 @@ The baseline rule, that changed crossings get a new revision, and that a cast is
 - That the regression uses every date, its arithmetic, the rounding of both rates, and how near they come to exact arithmetic.
 - What the replies and the sheet say, including each crossing's position. A plain model is compared with the crossings, the rates and the sheet, and with whether rates were kept, after each of a series of random changes. It has slanting transects, traces of thousands of points, and crashes.
 - How many transects a cast has, their names, where they lie, which refusal it gets, and what its sheet says. They're compared with a plain walk along drawn baselines, and 10,000 of them with 60-digit arithmetic. The random changes above include casts.
+- Reading `since` and `until`, and the reply to a bad span. All four routes' answers for drawn spans are compared with the plain model, and with the server's own once the other shorelines have been removed.
 - Which names get a ' in a sheet. No real spreadsheet is tried.
 - Reading trace files and refusing one with a gap, that a transect starts on the baseline, that a valid baseline or transect is accepted, and that adding or removing a transect leaves the other transects and the shorelines alone.
 - That a shoreline's file, crossings and rates change together or not at all through crashes and disk faults, that a cast does too, and that callers can act at once.

@@ -63,36 +63,40 @@ The regression is the least-squares slope of distance against time, with weights
 ## What's proved
 **Crossings**
 - After every change, a shoreline and a transect have a saved crossing just if they meet. It lies exactly on both, is the nearest such point to the transect's start, and has the shoreline's date and uncertainty.
-- Adding, correcting or removing a shoreline does just that, and alters no other shoreline. Once the request has been read, it's refused only if there's no such shoreline or there are already 1,000. The store can still refuse it, for lack of disk, memory or time, or because the trace files would pass their quota.
+- Adding, correcting or removing a shoreline does just that, and alters no other shoreline. Unless it runs into a limit (see below), a valid request is refused only if the shoreline to correct or remove isn't there, or a new one would make more than 1,000.
 - A transect never moves, and the baseline doesn't change while there's a transect.
 
 **Casts**
 - A new cast saves every transect that was worked out for it and no other, and never takes the total past 10,000. A refused one changes nothing. Working them out is only tested.
 - Each of them passes the test for starting on the baseline that one sent by hand has to. What's proved of crossings, rates and kept rates covers them too.
-- Removing a cast removes each transect that it still has, with its crossings. Once the request has been read, it's refused only if there's no such cast, or by the store.
-- Casting and removing leave the baseline, the shorelines and the other casts as they were, and every other transect with its crossings and its revision, and so its kept rates.
-- A cast is there just while it has a transect, and no transect joins or leaves a cast while it exists.
+- Removing a cast removes each transect that it still has, with its crossings. Unless it runs into a limit, it's refused only if there's no such cast.
+- Casting and removing leave the baseline, the shorelines and the other casts as they were, and every other transect with its crossings and its kept rates.
+- A cast is there just while it has a transect. A transect that was sent by hand never joins a cast, and a cast's transect leaves it only by being removed.
 
 **Rates**
-- A transect's rates are worked out from its saved crossings, and from no other transect's. Just one is picked for each date: the nearest, and of those at that place the least uncertain.
+- A transect's rates are worked out from its saved crossings, and from no other transect's. Just one crossing counts for each date: the nearest, and of those at that place the least uncertain.
 - Neither rate depends on the shorelines' names, on the order in which they came, or on any crossing that doesn't count.
 - There's a rate if and only if the crossings have at least two dates, so never with fewer than two crossings.
 - The end-point rate runs from the crossing that counts on the earliest date to the one that counts on the latest.
-- Before it's rounded, that rate is within 0.001 cm a year of a separately written floating-point formula, and its sign never contradicts the two distances.
+- Before it's rounded, that rate is within 0.001 cm a year of a separately written floating-point formula, and its sign never contradicts the two distances. The weighted rate's value is only tested.
 
 **Spans of dates**
 - A span's crossings, their order, their count and their rates are those that there would be if only the shorelines dated inside it had been uploaded. What's proved of rates holds of the crossings in a span too.
-- `GET /transects/:name/rates` gives the rates for the span that it was asked for. That the list of crossings and the sheets do is only tested.
-- A span's rates are never kept, and never taken from the kept ones.
+- `GET /transects/:name/rates` gives the rates for the span that it was asked for, and never takes those from the kept ones. That the sheets do the same, and that the list of crossings uses its span, is only tested.
+- A span's rates are never kept.
 
 **Kept rates**
-- Each transect has a revision. It changes just when a crossing comes or goes, or changes its place, date or uncertainty. A name and a revision never stand for two different lines or sets of crossings.
-- Rates are kept and found only under the name and the revision that they were worked out for. Without a span, `GET /transects/:name/rates` looks up the transect's revision, and works rates out only if none are kept under it.
-- Kept rates are dropped only once their transect has been revised or removed. There's at most one entry for a name, and 20,000 in all. Removed transects' entries make way when that's reached.
+- A transect's kept rates go out of date just when one of its crossings comes or goes, or changes its place, date or uncertainty. So changing a shoreline leaves those of every transect it doesn't cross.
+- Without a span, `GET /transects/:name/rates` gives the kept rates if they're up to date, and otherwise works them out. It never gives those of another transect, even a removed one of the same name.
+- The rates that are kept have the right count, dates and end-point rate. That their weighted rate is the one that was worked out is only tested. Those are the rates that you get without a span.
+- Kept rates are dropped only once they're out of date or their transect has been removed. At most one set is kept for a name, and 20,000 in all. Removed transects' rates make way when that's reached.
 
-The baseline rule, that changed crossings get a new revision, and that a cast is there just while it has a transect, are also checked on every change. That a cast transect's ends differ, by at most 100 km in x and in y, is checked as each is made.
+Three of these are also checked on every change: the baseline doesn't move under a transect, a changed crossing puts the kept rates out of date, and a cast is there just while it has a transect. That a cast transect's ends differ, by at most 100 km in x and in y, is checked as each is made.
 
-**Where the proofs stop.** They cover calls that return, and take the libraries' word for what the store's tables and a lock do. They end at the values that a handler passes in and gets back, so they don't cover reading a request or writing a reply. That no stale rate is served follows from the three points on kept rates, given that a request reads the store's latest data and that kept rates end with the process. That last step is only tested.
+**Where the proofs stop**
+- They leave out the server's limits. Any change can still be refused for lack of disk, memory or time, as the removal of a very large cast is, and an upload for the quota on trace files.
+- They don't cover reading a request, or writing a reply or a sheet. They take the libraries' word for how the store and a lock behave.
+- That no stale rate is served also needs each request to read the latest data, and a restart to clear the kept rates. Those two are only tested.
 
 ## What's only tested
 - That the regression uses every date, its arithmetic, the rounding of both rates, and how near they come to exact arithmetic.

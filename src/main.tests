@@ -1660,3 +1660,56 @@ test "callers who ask for different spans as a date is corrected each get their 
     expect north_rates("") == north_rates("?since=1960-06-01")
   })
 }
+
+// The transect t, which runs 90 m out to sea, and the shoreline a, which crosses it at 40 m.
+fn survey_t() {
+  _ = put_baseline()
+  _ = put_line("t", 5000, 0, 5000, 9000)
+  _ = upload("a", "2000-06-01", shore(4000))
+}
+
+fn expect_bad_parameter(reply: Reply, name: Str) {
+  expect_refusal(reply, 400, "bad_request", "{name}: ")
+  expect reply.text_at("field") == name
+}
+
+test "a misspelt parameter is refused, and not taken for an open span" {
+  with_server(() => {
+    survey_t()
+    _ = upload("b", "2010-06-01", shore(4200))
+    _ = upload("c", "2020-06-01", shore(3600))
+    for query in ["?until=2010-06-01", "?until=2010-06-01&"] {
+      expect rates_of("t", query)
+        .contains(`"end_point_cm_per_year":20.00,"weighted_cm_per_year":20.00`)
+    }
+
+    expect rates_of("t", "?").json_at("rates.end_point_cm_per_year") == "-20.00"
+    expect_bad_parameter(rates_of("t", "?until=2010-06-01&Since=2000-01-01"), "Since")
+    for path in [
+      "/transects/t/rates",
+      "/transects/t/crossings",
+      "/rates.csv",
+      "/transects/nowhere/rates",
+      "/casts/nowhere/rates.csv",
+    ] {
+      expect_bad_parameter(anonymous().get("{path}?untill=2010-06-01"), "untill")
+    }
+  })
+}
+
+test "a write with a parameter that it doesn't take changes nothing, and leaves its key free" {
+  with_server(() => {
+    survey_t()
+    before = everything()
+    client = with_key("k")
+    upload_b = "/shorelines/b?date=2010-06-01&uncertainty_cm=100"
+    expect_bad_parameter(client.patch("/shorelines/a?date=2002-06-01", `{}`), "date")
+    expect_bad_parameter(client.delete("/shorelines/a?dry_run"), "dry_run")
+    expect_bad_parameter(client.put("/casts/n?smoothing_cm=9000", north_settings), "smoothing_cm")
+    expect_bad_parameter(client.get("/transects?since=2000-01-01"), "since")
+    expect_bad_parameter(client.put("{upload_b}&units=m", shore(4200), :text), "units")
+    expect everything() == before
+    expect client.put(upload_b, shore(4200), :text).status() == 201
+    expect anonymous().get("/healthz?probe=1").status() == 200
+  })
+}

@@ -1713,3 +1713,96 @@ test "a write with a parameter that it doesn't take changes nothing, and leaves 
     expect anonymous().get("/healthz?probe=1").status() == 200
   })
 }
+
+// A request that succeeds after `survey_t` and `cast_north`, and the parameters that it could add.
+data Sample { method: Text, target: Text, body: Text = "", optional: List<Text> = [] }
+
+// One for each route but /healthz.
+const samples: List<Sample> = [
+  Sample { method: "GET", target: "/baseline" },
+  Sample { method: "PUT", target: "/baseline", body: straight_baseline },
+  Sample { method: "GET", target: "/transects", optional: ["from", "limit"] },
+  Sample { method: "GET", target: "/transects/t" },
+  Sample {
+    method: "PUT",
+    target: "/transects/u",
+    body: `{"start":{"x":5,"y":0},"end":{"x":5,"y":9}}`,
+  },
+  Sample { method: "DELETE", target: "/transects/t" },
+  Sample { method: "GET", target: "/transects/t/crossings", optional: ["since", "until"] },
+  Sample { method: "GET", target: "/transects/t/rates", optional: ["since", "until"] },
+  Sample { method: "GET", target: "/casts", optional: ["from", "limit"] },
+  Sample { method: "GET", target: "/casts/north" },
+  Sample { method: "PUT", target: "/casts/south", body: north_settings },
+  Sample { method: "DELETE", target: "/casts/north" },
+  Sample { method: "GET", target: "/casts/north/rates.csv", optional: ["since", "until"] },
+  Sample { method: "GET", target: "/shorelines", optional: ["from", "limit"] },
+  Sample { method: "GET", target: "/shorelines/a" },
+  Sample { method: "GET", target: "/shorelines/a/trace" },
+  Sample {
+    method: "PUT",
+    target: "/shorelines/a?date=2001-01-01&uncertainty_cm=9",
+    body: shore(9),
+  },
+  Sample { method: "PATCH", target: "/shorelines/a", body: `{"uncertainty_cm":9}` },
+  Sample { method: "DELETE", target: "/shorelines/a" },
+  Sample { method: "GET", target: "/rates.csv", optional: ["since", "until"] },
+]
+
+fn Sample.send_with(self, parameter: Str) -> Reply {
+  separator = if @target.has('?') { "&" } else { "?" }
+  with_key("k").call(@method, "{@target}{separator}{parameter}", @body)
+}
+
+// Every parameter that some route takes, with a value that's valid there.
+const known_parameters: List<(Text, Text)> = [
+  ("from", ""),
+  ("limit", "1"),
+  ("since", "2000-01-01"),
+  ("until", "2000-01-01"),
+  ("date", "2001-01-01"),
+  ("uncertainty_cm", "9"),
+]
+
+test "every route takes its own parameters, and refuses any other before it does anything" {
+  sample = samples[each(0..samples.size)]
+  with_server(() => {
+    survey_t()
+    _ = cast_north()
+    before = everything()
+    for (name, value) in known_parameters {
+      reply = sample.send_with("{name}={value}")
+      if sample.optional.has(name) {
+        expect reply.status() == 200
+      } else {
+        expect_bad_parameter(reply, name)
+      }
+
+      // A route that let it in and never read it wouldn't notice that it came twice.
+      expect_bad_parameter(sample.send_with("{name}={value}&{name}={value}"), name)
+      for near in [name.upper_ascii(), "{name} ", "{name}[]", "?{name}", "{name}={value}", ""] {
+        expect_bad_parameter(sample.send_with("{near.percent_encode()}={value}"), near)
+      }
+    }
+
+    expect everything() == before
+    expect sample.send_with("&&").status() is 200 | 201 | 204
+  })
+}
+
+type Stray = Text where 1 <= it.size <= 40
+
+test "a parameter of any other name is refused, with or without a value" (
+  name: Stray,
+  value: Stray?,
+) {
+  parameter = name.percent_encode() + (value.map(it => "={it.percent_encode()}") else "")
+  with_server(() => {
+    for sample in samples {
+      if not sample.optional.has(name) { expect_bad_parameter(sample.send_with(parameter), name) }
+    }
+
+    // A name that's too long gets its 404 before any handler runs.
+    expect_bad_parameter(anonymous().get("/transects/{"n".repeat(101)}?{parameter}"), name)
+  })
+}

@@ -19,6 +19,7 @@ None.
 13. Every cast transect could have been sent by hand, and has the crossings and rates that it would have then.
 14. A cast is there just while it has a transect. A transect that was sent by hand is never part of one, whatever it's called.
 15. The crossings and rates for a span of dates are just those that there would be if only the shorelines dated inside it had been uploaded.
+16. No request succeeds with one of its parameters ignored, except on `/healthz`.
 
 ## Other rules
 - If one shoreline meets a transect several times, as around a spit, only the crossing nearest the transect's start is recorded.
@@ -26,6 +27,7 @@ None.
 - Rates are kept in memory, so after a restart they're worked out again, and come out the same.
 - Rates for a span of dates are worked out for each request, even if the span holds every shoreline, so their `computed_at` is the time of that request. Asking for them leaves the kept rates alone.
 - A bad span gets 400 even if the transect or the cast is unknown. If both dates are bad, the reply names one of them.
+- A path that no route has gets 404, and a method that it doesn't have 405, whatever the parameters.
 - There's one baseline for the whole service, and it's on land, so a positive rate is an advance.
 - There are no accounts, so anyone who can reach the service may change its data.
 - Touching counts as crossing. Where a shoreline runs along a transect, the crossing is where the overlap begins.

@@ -50,6 +50,8 @@ t1 grew by 20.00 cm a year until 2010, and has lost 59.99 a year since.
 | `GET /rates.csv` | A sheet with a row for each crossing, beside its transect's rates. |
 | `GET /healthz` | Says that the service is up. |
 
+On every route but `/healthz`, a parameter that the route doesn't take gets 400, which names it, even if what you asked for isn't there. Capitals matter.
+
 A transect's crossings and rates, and both sheets, take `?since=` and `?until=`. Both days are inside the span, and either may be left out. `earliest` and `latest` are still the dates of crossings, and a sheet still has every transect. A date that's empty, invalid or given twice gets 400, and so does a `since` that's after `until`.
 
 A cast starts a transect at every multiple of its spacing along the baseline, up to and including the end. Each runs to the `left` or `right`, as you walk from the baseline's first point with x east and y north. It's at a right angle to the line between the baseline's points half the smoothing before and after its start, and the smoothing defaults to the spacing. Its ends are then rounded to the nearest centimetre. The cast north names them north-00001, north-00002 and so on. They're ordinary transects, so you can remove one at a harbour, and the cast goes when its last one does.
@@ -103,6 +105,7 @@ Three of these are also checked on every change: the baseline doesn't move under
 - What the replies and the sheet say, including each crossing's position. A plain model is compared with the crossings, the rates and the sheet, and with whether rates were kept, after each of a series of random changes. It has slanting transects, traces of thousands of points, and crashes.
 - How many transects a cast has, their names, where they lie, which refusal it gets, and what its sheet says. They're compared with a plain walk along drawn baselines, and 10,000 of them with 60-digit arithmetic. The random changes above include casts.
 - Reading `since` and `until`, and the reply to a bad span. All four routes' answers for drawn spans are compared with the plain model, and with the server's own once the other shorelines have been removed.
+- That each route takes its own parameters and refuses any other.
 - Which names get a ' in a sheet. No real spreadsheet is tried.
 - Reading trace files and refusing one with a gap, that a transect starts on the baseline, that a valid baseline or transect is accepted, and that adding or removing a transect leaves the other transects and the shorelines alone.
 - That a shoreline's file, crossings and rates change together or not at all through crashes and disk faults, that a cast does too, and that callers can act at once.

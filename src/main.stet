@@ -10,6 +10,7 @@ import ./baseline
 import ./casts
 import ./kept_rates
 import ./reports
+import ./parameters
 import ./shelf { Shelf }
 import ./shorelines
 import ./state { database }
@@ -50,6 +51,7 @@ fn main() {
         http.coded_errors,
         add_routes,
         store: database.upkeep(),
+        order: parameters.CheckedFirst {},
       )
     })
   }

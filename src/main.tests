@@ -1525,7 +1525,7 @@ test "a span's rates are never kept, and leave the kept ones alone" {
     expect time.parse(rates_of("north-00001", recent).text_at("computed_at")) is some(at)
       and at >= asked
     expect rates_of("north-00001").body == kept
-    expect rates_of("north-00001", "?other=1&other=").body == kept
+    expect rates_of("north-00001", "?&").body == kept
 
     // A corrected date takes a shoreline into the span or out of it.
     _ = correct("b", `{"date":"2000-06-01"}`)
@@ -1774,17 +1774,19 @@ test "every route takes its own parameters, and refuses any other before it does
       reply = sample.send_with("{name}={value}")
       if sample.optional.has(name) {
         expect reply.status() == 200
+        expect Sample { ..sample, method: "HEAD" }.send_with("{name}={value}").status() == 200
       } else {
         expect_bad_parameter(reply, name)
       }
 
       // A route that let it in and never read it wouldn't notice that it came twice.
       expect_bad_parameter(sample.send_with("{name}={value}&{name}={value}"), name)
-      for near in [name.upper_ascii(), "{name} ", "{name}[]", "?{name}", "{name}={value}", ""] {
+      for near in [name.upper_ascii(), "{name} ", "{name}[]", "?{name}", "{name}={value}"] {
         expect_bad_parameter(sample.send_with("{near.percent_encode()}={value}"), near)
       }
     }
 
+    expect_refusal(sample.send_with("=1"), 400, "bad_request", "no such parameter")
     expect everything() == before
     expect sample.send_with("&&").status() is 200 | 201 | 204
   })

@@ -63,7 +63,7 @@ fn download(_: Anyone, edit out: http.Stream, request: Request, name: Name) {
   attachments.send(request, database.upload_folder(), file, "text/csv", "{name}.csv", edit out)
 }
 
-data Survey is http.Query { date: Date, uncertainty_cm: Uncertainty }
+pub data Survey is http.Query { date: Date, uncertainty_cm: Uncertainty }
 
 // `receive` is the one way to store a file that honours an idempotency key. The route doesn't set
 // `stream_body`, so that the trace can be read and checked before anything is stored.

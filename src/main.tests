@@ -1808,3 +1808,35 @@ test "a parameter of any other name is refused, with or without a value" (
     expect_bad_parameter(anonymous().get("/transects/{"n".repeat(101)}?{parameter}"), name)
   })
 }
+
+// A shore that has lost 20 m in the middle, with these notes on lines 3 and 4.
+fn noted_shore(first: Str, second: Str) -> Text {
+  "x,y,note\n0,4000,dune\n2000,4000,{first}\n5000,2000,{second}\n10000,4000,dune\n"
+}
+
+fn expect_overrun(reply: Reply, line: Int) {
+  expect_refusal(reply, 400, "bad_request", "line {line} ")
+  expect reply.contains("a cell can't run past the end of its line")
+}
+
+test "a file with ditto marks is refused, and replaces nothing" {
+  line_end = each("\n", "\r\n")
+  with_server(() => {
+    survey_t()
+    before = everything()
+    file = noted_shore(`"`, `"`).replace("\n", line_end)
+    for name in ["a", "b"] { expect_overrun(upload(name, "2020-06-01", file), 3) }
+    expect everything() == before and rates_of("t").json_at("rates") == "null"
+    expect anonymous().get("/shorelines/a/trace").body == shore(4000)
+  })
+}
+
+test "a quoted cell is read if it ends on its own line, and that goes for the header too" {
+  with_server(() => {
+    survey_t()
+    file = noted_shore(`""""`, `"scarp, fresh"`)
+    expect_overrun(upload("b", "2020-06-01", file.replace("note", "\"field\nnote\"")), 1)
+    expect upload("b", "2020-06-01", file).status() == 201
+    expect crossings("t") == ["a 4000.00", "b 2000.00"] and both_rates("t") == "-100.00 -100.00"
+  })
+}

@@ -20,6 +20,7 @@ None.
 14. A cast is there just while it has a transect. A transect that was sent by hand is never part of one, whatever it's called.
 15. The crossings and rates for a span of dates are just those that there would be if only the shorelines dated inside it had been uploaded.
 16. No request succeeds with one of its parameters ignored, except on `/healthz`.
+17. A trace that's accepted has a point for every line from its first point to its last.
 
 ## Other rules
 - If one shoreline meets a transect several times, as around a spit, only the crossing nearest the transect's start is recorded.
@@ -31,8 +32,8 @@ None.
 - There's one baseline for the whole service, and it's on land, so a positive rate is an advance.
 - There are no accounts, so anyone who can reach the service may change its data.
 - Touching counts as crossing. Where a shoreline runs along a transect, the crossing is where the overlap begins.
-- A trace is one unbroken line, so upload separate stretches as separate shorelines, which may share a date. A file with an empty line between its first point and its last gets 400, which names the first such line. Empty lines before or after those, or in a quoted cell, are harmless. A shoreline that's already saved with such a line stays joined across it until it's replaced.
-- Other columns in a trace's file are ignored, but all of it has to be valid CSV in UTF-8. It's refused if two columns have one name, or a row has the wrong number of cells, as a line of spaces does.
+- A trace is one unbroken line, so upload separate stretches as separate shorelines, which may share a date. A file with an empty line between its first point and its last gets 400, which names the first such line. Empty lines before or after those are harmless. A shoreline that's already saved with such a line stays joined across it until it's replaced.
+- Other columns in a trace's file are ignored, but all of it has to be valid CSV in UTF-8. It's refused if two columns have one name, or a row has the wrong number of cells, as a line of spaces does. A cell that runs past its line is named ahead of those faults and of an empty line. A shoreline that's already saved with such a cell stays as it was read until it's replaced.
 - A request that can't be read, such as an upload with a bad file, is refused for that before its idempotency key is looked at. A refused write doesn't use its key up.
 - Keys are kept by the client's address, so a repeat from another address gets 409 and changes nothing.
 - Without a key, the last write wins. `If-Match` is ignored.

@@ -56,6 +56,8 @@ A transect's crossings and rates, and both sheets, take `?since=` and `?until=`.
 
 A cast starts a transect at every multiple of its spacing along the baseline, up to and including the end. Each runs to the `left` or `right`, as you walk from the baseline's first point with x east and y north. It's at a right angle to the line between the baseline's points half the smoothing before and after its start, and the smoothing defaults to the spacing. Its ends are then rounded to the nearest centimetre. The cast north names them north-00001, north-00002 and so on. They're ordinary transects, so you can remove one at a harbour, and the cast goes when its last one does.
 
+In a trace's file, each row is one line. A quoted cell that holds an LF or a CR, in any column or in the header, gets 400 with the line where it opens, and nothing is saved. A lone `"` opens such a cell, so write a ditto mark as `""""`.
+
 To make a write or an upload safe to retry, send an `idempotency-key` header. For a day, even across a restart, a repeat gets the first reply and changes nothing, and a different request under that key gets 409.
 
 Both rates use one crossing for each date: the one nearest the transect's start, decided exactly, and of those at that very place the least uncertain. The list of crossings, the sheet and `crossing_count` include the others too.
@@ -107,7 +109,8 @@ Three of these are also checked on every change: the baseline doesn't move under
 - Reading `since` and `until`, and the reply to a bad span. All four routes' answers for drawn spans are compared with the plain model, and with the server's own once the other shorelines have been removed.
 - That each route takes its own parameters and refuses any other.
 - Which names get a ' in a sheet. No real spreadsheet is tried.
-- Reading trace files and refusing one with a gap, that a transect starts on the baseline, that a valid baseline or transect is accepted, and that adding or removing a transect leaves the other transects and the shorelines alone.
+- Reading trace files, with a point for every line, and refusing one with a gap or a cell that runs past its line.
+- That a transect starts on the baseline, that a valid baseline or transect is accepted, and that adding or removing a transect leaves the other transects and the shorelines alone.
 - That a shoreline's file, crossings and rates change together or not at all through crashes and disk faults, that a cast does too, and that callers can act at once.
 - That a refused or repeated upload changes nothing, and that every write honours its idempotency key. The compiler does check that no code calls the three functions, listed in package.stet, that are known to ignore it.
 - The largest inputs, by test/largest.py and test/largest_cast.py and, with ten million crossings, slow/full.sh and slow/full_cast.sh.

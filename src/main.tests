@@ -455,13 +455,13 @@ test "a file with an empty line between two stretches is refused, and replaces n
   })
 }
 
-test "empty lines before the first point, after the last or in a quoted cell are harmless" {
+test "empty lines are harmless before the first point and after the last, but not in a cell" {
   with_server(() => {
     cast_t1()
     expect upload("a", "2000-06-01", "x,y\n\n0,4000\n1000,4000\n\n\n").status() == 201
     noted = "x,y,note\n0,4000,\"one\n\ntwo\"\n1000,4000,\n"
-    expect upload("b", "2000-06-01", noted).status() == 201
-    expect crossings("t1") == ["a 4000.00", "b 4000.00"]
+    expect_overrun(upload("b", "2000-06-01", noted), 2)
+    expect crossings("t1") == ["a 4000.00"]
   })
 }
 

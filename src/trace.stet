@@ -32,10 +32,11 @@ pub fn Trace.new(take points: List<Point>) -> Trace {
   Trace { points, runs }
 }
 
-// Reads a CSV file that has the columns x and y, and a row for each point in order, with no empty
+// Reads a CSV file that has the columns x and y, and a line for each point in order, with no empty
 // line between two of them.
 pub fn parse(file: [u8]) -> Trace {
   text = file.utf8() else fail error.bad_request("a trace is CSV, in UTF-8")
+  refuse_overruns(text)
   points = read_points(text) catch failure {
     fail match failure {
       csv.ParseError(problem) => problem.error()
@@ -46,6 +47,33 @@ pub fn parse(file: [u8]) -> Trace {
 
   if points.size < 2 { fail error.bad_request("a trace needs at least two points") }
   Trace.new(points)
+}
+
+type Quoting = may_open | open | unquoted
+
+// A doubled quote closes its cell and opens it again. One in an unquoted cell opens nothing.
+table quoting_after(before: Quoting, byte: u8) -> Quoting {
+  :open     | '"'         => :may_open
+  :open     | _           => :open
+  :may_open | '"'         => :open
+  _         | ',' or '\n' => :may_open
+  _         | _           => :unquoted
+}
+
+// A quoted cell that ran past its line could swallow points. This comes before the CSV reader,
+// which would blame a later line if the cell didn't close properly.
+fn refuse_overruns(text: Str) {
+  var line = 1, quoting = Quoting.may_open
+  for byte in text.trim_prefix("\u{feff}").bytes {
+    if quoting == :open and byte is '\n' | '\r' {
+      fail error.bad_request(
+        "line {line} leaves a quote open: a cell can't run past the end of its line"
+      )
+    }
+
+    if byte == '\n' { line += 1 }
+    quoting = quoting_after(quoting, byte)
+  }
 }
 
 fn read_points(text: Str) -> List<Point> {

@@ -1840,3 +1840,49 @@ test "a quoted cell is read if it ends on its own line, and that goes for the he
     expect crossings("t") == ["a 4000.00", "b 2000.00"] and both_rates("t") == "-100.00 -100.00"
   })
 }
+
+fn if_free(client: TestClient = anonymous()) -> TestClient {
+  client.with_header("If-None-Match", "*")
+}
+
+test "an upload with If-None-Match: * is saved only under a free name" {
+  with_server(() => {
+    survey_t()
+    kept = rates_of("t").body
+    wait(1m)
+    (date, file) = ("2020-06-01", shore(3600))
+    expect_refusal(upload("a", date, file, by: if_free()), 412, "name_taken")
+    expect saved_date("a") == "2000-06-01" and rates_of("t").body == kept
+    expect anonymous().get("/shorelines/a/trace").body == shore(4000)
+
+    first = upload("b", date, file, by: if_free(with_key("k")))
+    expect first.status() == 201 and both_rates("t") == "-20.00 -20.00"
+    expect_repeat_of(first, upload("b", date, file, by: if_free(with_key("k"))))
+    kill()
+    start([])
+    expect_repeat_of(first, upload("b", date, file, by: if_free(with_key("k"))))
+    expect_refusal(upload("b", date, file, by: if_free()), 412, "name_taken")
+
+    _ = anonymous().delete("/shorelines/b")
+    expect upload("b", date, file, by: if_free()).status() == 201
+    expect upload("b", date, file).status() == 200
+  })
+}
+
+test "of sixteen surveys that are sent at once for one free name, just one is saved" {
+  set_time_limit(120s)
+  with_server(() => {
+    survey_t()
+    statuses = simulate(only: [], () => tasks.map_index(16, i => {
+      upload("c", "{2001 + i}-06-01", shore(5000 + i), by: if_free()).status()
+    }))
+
+    saved = statuses.find(201) else panic("none was saved")
+    expect statuses.count(status => status == 412) == 15
+    expect saved_date("c") == "{2001 + saved}-06-01"
+    expect anonymous().get("/shorelines/c/trace").body == shore(5000 + saved)
+    expect crossings("t") == ["a 4000.00", "c {5000 + saved}.00"]
+    wait(1m)
+    expect count_files_containing("x,y\n") == 2
+  })
+}

@@ -776,9 +776,10 @@ test "a repeated upload gets the first reply even when the disk is full" {
 }
 
 test "an upload that races its own retry and a correction is done once" {
+  client = each(with_key("k"), if_free(with_key("k")))
   with_server(() => {
     statuses = simulate(only: [], () => tasks.map_index(3, i => {
-      status = upload_with_key().status()
+      status = upload("a", "2000-06-01", shore(4000, 0, 1000), by: client).status()
       if i == 0 { expect correct("a", `{"date":"2001-06-01"}`).status() == 200 }
       status
     }))
@@ -1884,5 +1885,37 @@ test "of sixteen surveys that are sent at once for one free name, just one is sa
     expect crossings("t") == ["a 4000.00", "c {5000 + saved}.00"]
     wait(1m)
     expect count_files_containing("x,y\n") == 2
+  })
+}
+
+test "an upload is refused just if its name is in use and a line of If-None-Match is *" {
+  values = each("*", "*\n*", "\"a\"\n*", `"*"`, `"a", *`, "**", `W/"a"`, "").split('\n').list()
+  with_server(() => {
+    survey_coast()
+    for i, (name, y) in [("new", 600), ("new", 900), ("s", 900), ("s", 800)] {
+      var client = with_key("k{i}")
+      for value in values { client.headers.push(("if-none-match", value)) }
+      is_taken = names_of("shorelines").has(name)
+      before = everything()
+      expect upload(name, "2004-01-01", "x,y\n1,2\n", by: client).status() == 400
+
+      reply = upload(name, "2004-01-01", shore(y), by: client)
+      if is_taken and values.has("*") {
+        expect_refusal(reply, 412, "name_taken")
+        expect everything() == before and Write.set_baseline.send(client).status() == 204
+      } else {
+        expect reply.status() == if is_taken { 200 } else { 201 }
+        expect anonymous().get("/shorelines/{name}/trace").body == shore(y)
+      }
+    }
+  })
+}
+
+test "a name that's in use gets its 412 even when there's no room for the file" {
+  with_server(() => {
+    survey_coast()
+    set_disk_fault(:full)
+    expect_refusal(Write.replace.send(if_free()), 412, "name_taken")
+    expect Write.add.send(if_free()).status() == 507
   })
 }

@@ -9,7 +9,7 @@ import server/rules
 import server/verbs { Verbs }
 import ./paging { PageQuery }
 import ./rates { Uncertainty }
-import ./state { database, max_search_time, Name, Shoreline }
+import ./state { database, max_search_time, Name, Shoreline, State }
 import ./trace
 
 const max_file_bytes = 8 << 20
@@ -65,6 +65,12 @@ fn download(_: Anyone, edit out: http.Stream, request: Request, name: Name) {
 
 pub data Survey is http.Query { date: Date, uncertainty_cm: Uncertainty }
 
+// Any other value of the header is ignored. It's read a line at a time, since joining them would
+// make another value of a `*` that was sent twice.
+fn allows_replacing(request: Request) -> Bool {
+  request.headers_to_forward(["if-none-match"]).all(((_, value)) => value != "*")
+}
+
 // `receive` is the one way to store a file that honours an idempotency key. The route doesn't set
 // `stream_body`, so that the trace can be read and checked before anything is stored.
 fn upload(
@@ -75,6 +81,10 @@ fn upload(
   survey: Survey,
   body: http.Body,
 ) {
+  claim before State.put_shoreline(_, _, _, allowed) { allowed == allows_replacing(request) }
+
+  may_replace = allows_replacing(request)
+
   // Like the other writes, and unlike other streams, it goes on if its client hangs up.
   tasks.uncanceled(max_upload_time, () => {
     parsed = request.compute(() => trace.parse(body.bytes))
@@ -94,7 +104,7 @@ fn upload(
           trace: parsed,
         }
 
-        is_new = state.put_shoreline(name, shoreline)
+        is_new = state.put_shoreline(name, shoreline, may_replace)
         http.json_of(if is_new { 201 } else { 200 }, view(name, shoreline))
       },
     )

@@ -177,9 +177,22 @@ spec fn State.changes_just(self, before: State, name: Text, shoreline: Shoreline
 }
 
 // Adds a shoreline or replaces it. Returns whether it's new.
-pub fn State.put_shoreline(edit self, name: Str, take shoreline: Shoreline) -> Bool {
-  claim succeeds == (old @shorelines.has(name) or old @shorelines.size() < max_shorelines)
+pub fn State.put_shoreline(
+  edit self,
+  name: Str,
+  take shoreline: Shoreline,
+  may_replace: Bool,
+) -> Bool {
+  claim succeeds
+    == if old @shorelines.has(name) { may_replace } else { old @shorelines.size() < max_shorelines }
   claim if succeeds { @changes_just(old self, name, old shoreline) }
+  claim if fails { identical(self, old self) }
+
+  // No survey is lost to an upload that wasn't meant to replace one.
+  claim may_replace or every saved: Text {
+    (old @shorelines).row(saved) is none
+      or identical(@shorelines.row(saved), (old @shorelines).row(saved))
+  }
 
   is_new = not @shorelines.has(name)
   if is_new and @shorelines.size() >= max_shorelines {

@@ -21,6 +21,7 @@ None.
 15. The crossings and rates for a span of dates are just those that there would be if only the shorelines dated inside it had been uploaded.
 16. No request succeeds with one of its parameters ignored, except on `/healthz`.
 17. A trace that's accepted has a point for every line from its first point to its last.
+18. An upload with `If-None-Match: *` never replaces a shoreline.
 
 ## Other rules
 - If one shoreline meets a transect several times, as around a spit, only the crossing nearest the transect's start is recorded.
@@ -36,7 +37,8 @@ None.
 - Other columns in a trace's file are ignored, but all of it has to be valid CSV in UTF-8. It's refused if two columns have one name, or a row has the wrong number of cells, as a line of spaces does. A cell that runs past its line is named ahead of those faults and of an empty line. A shoreline that's already saved with such a cell stays as it was read until it's replaced.
 - A request that can't be read, such as an upload with a bad file, is refused for that before its idempotency key is looked at. A refused write doesn't use its key up.
 - Keys are kept by the client's address, so a repeat from another address gets 409 and changes nothing.
-- Without a key, the last write wins. `If-Match` is ignored.
+- Without a key or `If-None-Match: *`, the last write wins. `If-Match` is ignored, and so is `If-None-Match` on any write but an upload. If it's sent on several lines, one `*` is enough.
+- An upload's 412 comes after its key is looked at, and before the quota or a full disk. A request that differs from the first under its key only in that header is a repeat.
 - A download of a trace that's being replaced can get 503. Try it again.
 - A transect starts within 1 cm of the baseline in x and in y, since a slanting baseline passes through few whole points. It needn't be at a right angle.
 - A transect can't be moved. Sending the same one again changes nothing, and a different one under its name gets 409 until the first is removed.

@@ -58,6 +58,12 @@ A cast starts a transect at every multiple of its spacing along the baseline, up
 
 In a trace's file, each row is one line. A quoted cell that holds an LF or a CR, in any column or in the header, gets 400 with the line where it opens, and nothing is saved. A lone `"` opens such a cell, so write a ditto mark as `""""`.
 
+An upload under a name that's in use replaces that shoreline. To rule that out, send `If-None-Match: *`:
+
+    curl -T 2020.csv -H 'If-None-Match: *' "$url/shorelines/lidar?date=2020-06-01&uncertainty_cm=50"
+
+That gets 412 `name_taken` and changes nothing, even though it's the same survey. Under a free name it's an ordinary upload, and of several that are sent at once, just one succeeds. A bad file still gets its 400 first. Any other value of the header is ignored.
+
 To make a write or an upload safe to retry, send an `idempotency-key` header. For a day, even across a restart, a repeat gets the first reply and changes nothing, and a different request under that key gets 409.
 
 Both rates use one crossing for each date: the one nearest the transect's start, decided exactly, and of those at that very place the least uncertain. The list of crossings, the sheet and `crossing_count` include the others too.
@@ -67,7 +73,8 @@ The regression is the least-squares slope of distance against time, with weights
 ## What's proved
 **Crossings**
 - After every change, a shoreline and a transect have a saved crossing just if they meet. It lies exactly on both, is the nearest such point to the transect's start, and has the shoreline's date and uncertainty.
-- Adding, correcting or removing a shoreline does just that, and alters no other shoreline. Unless it runs into a limit (see below), a valid request is refused only if the shoreline to correct or remove isn't there, or a new one would make more than 1,000.
+- Adding, correcting or removing a shoreline does just that, and alters no other shoreline. Unless it runs into a limit (see below), a valid request is refused only if the shoreline to correct or remove isn't there, a new one would make more than 1,000, or the name is in use and the upload asked not to replace it.
+- An upload that asks not to replace a shoreline leaves every saved one as it was. Reading that from `If-None-Match` is only tested.
 - A transect never moves, and the baseline doesn't change while there's a transect.
 
 **Casts**

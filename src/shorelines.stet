@@ -95,7 +95,11 @@ fn upload(
       max_file_bytes,
       edit out,
       database,
-      (_, _) => file_owner,
+      (state, _) => {
+        // Checked here too, so that a lack of room for the file doesn't hide a taken name.
+        state.check_shoreline_name(name, may_replace)
+        file_owner
+      },
       (state, _, file) => {
         shoreline = Shoreline {
           date: survey.date,

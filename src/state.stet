@@ -176,6 +176,12 @@ spec fn State.changes_just(self, before: State, name: Text, shoreline: Shoreline
     }
 }
 
+pub fn State.check_shoreline_name(self, name: Str, may_replace: Bool) {
+  if @shorelines.has(name) and not may_replace {
+    fail error.new(412, "there's already a shoreline of that name", code: "name_taken")
+  }
+}
+
 // Adds a shoreline or replaces it. Returns whether it's new.
 pub fn State.put_shoreline(
   edit self,
@@ -194,6 +200,7 @@ pub fn State.put_shoreline(
       or identical(@shorelines.row(saved), (old @shorelines).row(saved))
   }
 
+  @check_shoreline_name(name, may_replace)
   is_new = not @shorelines.has(name)
   if is_new and @shorelines.size() >= max_shorelines {
     fail error.conflict("there's no room for more shorelines", code: "too_many_shorelines")

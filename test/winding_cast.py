@@ -1,10 +1,13 @@
 #!/usr/bin/env python3
 """Casts the most transects across the longest traces, of shores that wind back and forth."""
-import json, shutil
+import json, pathlib, shutil
 from server import call, start, step
 
 TRANSECTS, POINTS = 10_000, 100_000
 SETTINGS = {"spacing_cm": 100, "length_cm": 1_000_000, "side": "left"}
+
+# The ways that the baseline can run, each as a step of 5 cm.
+EAST, WEST, NORTH, SLANTING = (5, 0), (-5, 0), (0, 5), (3, -4)
 
 
 def winding(runs):
@@ -14,31 +17,56 @@ def winding(runs):
     return [(x, 20_000 + 800_000 * run // runs) for run in range(runs) for x in xs[:: (-1) ** run]]
 
 
-def upload(points, surveys):
-    file = "x,y\n" + "".join(f"{x},{y}\n" for x, y in points)
-    for year in range(1970, 1970 + surveys):
-        call("PUT", f"/shorelines/s{year}?date={year}-01-01&uncertainty_cm=100", file, 201)
+def turned(points, heading):
+    dx, dy = heading
+    return [((x * dx - y * dy) // 5, (x * dy + y * dx) // 5) for x, y in points]
 
 
-def cast_across_fifty(points):
+def cpu_ticks(process):
+    fields = pathlib.Path(f"/proc/{process.pid}/stat").read_text().rpartition(")")[2].split()
+    return int(fields[11]) + int(fields[12])
+
+
+def cast_across(shore, surveys, heading=EAST):
+    """Returns the cast's CPU time, which other scripts disturb less than they do its real time."""
     server = start()
     try:
-        call("PUT", "/baseline", {"points": [{"x": 0, "y": 0}, {"x": 999_900, "y": 0}]}, 204)
-        upload(points, 50)
-        step("50 surveys")
+        baseline = turned([(0, 0), (999_900, 0)], heading)
+        call("PUT", "/baseline", {"points": [{"x": x, "y": y} for x, y in baseline]}, 204)
+        file = "x,y\n" + "".join(f"{x},{y}\n" for x, y in turned(shore, heading))
+        for year in range(1970, 1970 + surveys):
+            call("PUT", f"/shorelines/s{year}?date={year}-01-01&uncertainty_cm=100", file, 201)
 
+        before = cpu_ticks(server)
         assert json.load(call("PUT", "/casts/n", SETTINGS, 201))["transect_count"] == TRANSECTS
-        step("a cast across them")
+        ticks = cpu_ticks(server) - before
 
+        # Turning to a slant rounds each point, by up to 1 cm in x and in y.
+        slack = 1.5 if heading == SLANTING else 0
         crossings = json.load(call("GET", "/transects/n-05000/crossings"))["crossings"]
-        assert [crossing["distance_cm"] for crossing in crossings] == [20_000] * 50, crossings
+        assert len(crossings) == surveys, crossings
+        assert all(abs(crossing["distance_cm"] - 20_000) <= slack for crossing in crossings), crossings
         rates = json.load(call("GET", "/transects/n-05000/rates"))["rates"]
         assert rates["end_point_cm_per_year"] == rates["weighted_cm_per_year"] == 0, rates
+        return ticks
     finally:
         server.kill()
         server.wait()
         shutil.rmtree("data")
 
 
-cast_across_fifty(winding(80))
-cast_across_fifty(winding(80)[::-1])
+for shore in winding(80), winding(80)[::-1]:
+    cast_across(shore, 50)
+    step("50 surveys of a winding shore, and a cast")
+
+# What lies beyond a transect's first crossing should cost little, wherever it is in the file and
+# whichever way the coast faces.
+straight = cast_across(winding(1), 6)
+for runs in 40, 200:
+    outward = winding(runs)
+    orders = {"outward": outward, "inward": outward[::-1], "in and out": outward[::-2] + outward[::2]}
+    for order, shore in orders.items():
+        for heading in (EAST, SLANTING) if runs == 40 else (WEST, NORTH):
+            times = cast_across(shore, 6, heading) / straight
+            step(f"{runs} runs, {order}, heading {heading}: {times:.1f} times a straight shore's cost")
+            assert times < 5

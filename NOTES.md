@@ -53,4 +53,4 @@ None.
 - Sizes: a name has up to 100 bytes and no slash, a coordinate is within 100,000 km of 0, a transect spans up to 100 km in x and in y, and an uncertainty is from 1 cm to 100 km. A cast's name has up to 94 bytes, and its three numbers are from 10 cm to 100 km. Putting a cast with a longer name gets 400, and asking for one 404. The baseline has up to 10,000 points, and a trace up to 100,000 points and 100 columns in 8 MiB.
 - Quotas: 10,000 transects, 1,000 shorelines and 1 GiB of trace files. An upload that would pass that gets 403, even if it's a correction. The quotas allow more than a small machine's memory holds, and README.md says what to do when it's full.
 - A change to a shoreline or to one transect that needs over 5 s of CPU time gets 422 and saves nothing. It takes a long trace that sweeps back and forth past thousands of transects, as one does if its points are out of order.
-- A cast of 10,000 transects across 50 shorelines of 100,000 points succeeds, and so does its removal. Casting and removing a cast each get 20 s of CPU time. A much larger one may get that 422, or 507 if memory runs short. One that has kept another write waiting for 10 s gets 503 and saves nothing, so try it again. If a cast has grown too large to remove at once, remove some of its transects first.
+- A cast of 10,000 transects across 50 shorelines of 100,000 points succeeds, even if each winds back and forth 80 times, and so does its removal. Casting and removing a cast each get 20 s of CPU time. A much larger one, or one across still worse shapes, may get that 422, or 507 if memory runs short. One that has kept another write waiting for 10 s gets 503 and saves nothing, so try it again. If a cast has grown too large to remove at once, remove some of its transects first.

@@ -56,6 +56,8 @@ A transect's crossings and rates, and both sheets, take `?since=` and `?until=`.
 
 A cast starts a transect at every multiple of its spacing along the baseline, up to and including the end. Each runs to the `left` or `right`, as you walk from the baseline's first point with x east and y north. It's at a right angle to the line between the baseline's points half the smoothing before and after its start, and the smoothing defaults to the spacing. Its ends are then rounded to the nearest centimetre. The cast north names them north-00001, north-00002 and so on. They're ordinary transects, so you can remove one at a harbour, and the cast goes when its last one does.
 
+A cast of 10,000 transects across 50 surveys of 100,000 points takes a few seconds, even if the shore winds back and forth 80 times. Still worse shapes, such as points that are out of order, may get 422 `over_cpu` after 20 s, and nothing is saved. If so, check that each file's rows follow the shore, and upload any that were sorted or shuffled again in order. Or remove the shorelines, cast, and then upload them. Each upload has its own time limit, so one that then gets the 422 is at fault.
+
 In a trace's file, each row is one line. A quoted cell that holds an LF or a CR, in any column or in the header, gets 400 with the line where it opens, and nothing is saved. A lone `"` opens such a cell, so write a ditto mark as `""""`.
 
 An upload under a name that's in use replaces that shoreline. To rule that out, send `If-None-Match: *`:
@@ -121,6 +123,7 @@ Three of these are also checked on every change: the baseline doesn't move under
 - That a shoreline's file, crossings and rates change together or not at all through crashes and disk faults, that a cast does too, and that callers can act at once.
 - That a refused or repeated upload changes nothing, and that every write honours its idempotency key. The compiler does check that no code calls the three functions, listed in package.stet, that are known to ignore it.
 - The largest inputs, by test/largest.py and test/largest_cast.py and, with ten million crossings, slow/full.sh and slow/full_cast.sh.
+- What a cast costs across a winding shore, by test/winding_cast.py.
 
 ## Memory
 Traces and crossings are all held in memory: about 1.6 MB for a trace of 100,000 points, and 50 MB for a million crossings with short names. Give the server twice what your data needs, which is about 5 GB at the quotas. Its limit is `STET_MEMORY`, or else the container's or the machine's memory.

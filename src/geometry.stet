@@ -227,17 +227,22 @@ fn Bounds.range_of(self, origin: Point, u: Reach, v: Reach) -> (Int, Int) {
   (min(x1, x2) + min(y1, y2), max(x1, x2) + max(y1, y2))
 }
 
-// Whether the bounds are wholly to one side of the line, before its start or beyond its end.
-pub fn Line.is_clear_of(self, bounds: Bounds) -> Bool {
+// Returns a place before which the line meets nothing in the bounds. It's none if they're wholly to
+// one side of the line, before its start or beyond its end.
+pub fn Line.approach(self, bounds: Bounds) -> Fraction? {
   (rightmost, leftmost) = bounds.range_of(@start, -@dy(), @dx())
+  if rightmost > 0 or leftmost < 0 { return none }
+
   (nearest, furthest) = bounds.range_of(@start, @dx(), @dy())
-  rightmost > 0 or leftmost < 0 or furthest < 0 or nearest > @progress_of(@end)
+  whole = @progress_of(@end)
+  if furthest < 0 or nearest > whole { return none }
+  Fraction { part: max(nearest, 0), whole }
 }
 
-// A line meets no segment inside bounds that it's clear of.
-pub proof fn clear_means_missed(line: Line, bounds: Bounds, at: Fraction, a: Point, b: Point) {
-  require line.is_clear_of(bounds), bounds.has(a), bounds.has(b)
-  claim not is_on_segment(line, at, a, b)
+// A line meets a segment inside the bounds only at or after its approach to them.
+pub proof fn approach_comes_first(line: Line, bounds: Bounds, at: Fraction, a: Point, b: Point) {
+  require bounds.has(a), bounds.has(b)
+  claim if is_on_segment(line, at, a, b) { is_no_later(line.approach(bounds), at) }
 
   is_in_ranges(line, bounds, a)
   is_in_ranges(line, bounds, b)

@@ -123,27 +123,92 @@ pub fn Trace.first_crossing(self, line: Line) -> Fraction? {
   claim is_first_crossing(line, result, @points, @points.size - 1)
 
   segments = @points.size - 1
+  candidates = @runs_along(line)
   var first: Fraction? = none
-  for run, bounds in @runs {
-    invariant is_first_crossing(line, first, @points, min(run * run_size, segments))
+  for done, (run, approach) in candidates {
+    invariant @is_met_at(line, first)
+    invariant every k in 0..done {
+      every i in 0..segments {
+        if i / run_size == candidates[k].0 { @is_met_no_sooner(line, i, first) }
+      }
+    }
 
     (from, to) = (run * run_size, min((run + 1) * run_size, segments))
-    if line.is_clear_of(bounds) {
-      prove every i in from..to {
-        every at: Fraction { not is_on_segment(line, at, @points[i], @points[i + 1]) }
-      } by {
-        geometry.clear_means_missed(line, bounds, at, @points[i], @points[i + 1])
+    if first is some(found) and not approach.is_before(found) {
+      prove every i in from..to { @is_met_no_sooner(line, i, approach) } by {
+        run_is_approached_first(self, line, i)
       }
 
       continue
     }
 
+    spec was = first
     for i in from..to {
-      invariant is_first_crossing(line, first, @points, i)
+      invariant @is_met_at(line, first)
+      invariant every at: Fraction {
+        if is_no_later(was, at) { is_no_later(first, at) }
+      }
+
+      invariant every j in from..i { @is_met_no_sooner(line, j, first) }
 
       first = geometry.earlier(first, line.meet(@points[i], @points[i + 1]))
     }
   }
 
+  prove every i in 0..segments { @is_met_no_sooner(line, i, first) } by {
+    run_is_approached_first(self, line, i)
+  }
+
   first
+}
+
+// Returns each run that the line may meet, with its approach to that run. The nearest come first,
+// so that a crossing in one of those rules out the rest, however often the shore winds back.
+fn Trace.runs_along(self, line: Line) -> List<(Int, Fraction)> {
+  claim every (run, approach) in result {
+    0 <= run < @runs.size and line.approach(@runs[run]) == approach
+  }
+
+  claim every run, bounds in @runs {
+    if line.approach(bounds) is some(approach) { result.has((run, approach)) }
+  }
+
+  var found = List<(Int, Fraction)>()
+  for run, bounds in @runs {
+    if line.approach(bounds) is some(approach) { found.push((run, approach)) }
+  }
+
+  found.sort_by(((_, approach)) => approach.part)  // They all have the same `whole`.
+  found
+}
+
+// Whether the line meets the trace at `found`, if that's a place.
+spec fn Trace.is_met_at(self, line: Line, found: Fraction?) -> Bool {
+  if found is some(at) {
+    any i in 0..@points.size - 1 { is_on_segment(line, at, @points[i], @points[i + 1]) }
+  }
+}
+
+// Whether the line meets segment i only at or after `found`, and not at all if that's none.
+spec fn Trace.is_met_no_sooner(self, line: Line, i: Int, found: Fraction?) -> Bool {
+  require 0 <= i < @points.size - 1
+
+  every at: Fraction {
+    if is_on_segment(line, at, @points[i], @points[i + 1]) { is_no_later(found, at) }
+  }
+}
+
+proof fn run_is_approached_first(trace: Trace, line: Line, i: Int) {
+  require 0 <= i < trace.points.size - 1
+
+  spec bounds = trace.runs[i / run_size]
+  claim trace.is_met_no_sooner(line, i, line.approach(bounds))
+
+  prove every at: Fraction {
+    if is_on_segment(line, at, trace.points[i], trace.points[i + 1]) {
+      is_no_later(line.approach(bounds), at)
+    }
+  } by {
+    geometry.approach_comes_first(line, bounds, at, trace.points[i], trace.points[i + 1])
+  }
 }

@@ -1110,11 +1110,8 @@ fn put_points(points: [(Int, Int)]) {
   expect put_baseline("\{\"points\":[{listed.join(",")}]}").status() == 204
 }
 
-// Returns the names on the first page of "casts" or "transects".
-fn names_of(kind: Str) -> List<Text> {
-  reply = anonymous().get("/{kind}")
-  List.filled_by(reply.int_at("{kind}.size"), i => reply.text_at("{kind}.{i}.name"))
-}
+// Returns the names on a list's first page.
+fn names_of(kind: Str) -> List<Text> { page_of(kind, "").0 }
 
 fn line_of(transect: Str) -> List<Int> {
   reply = anonymous().get("/transects/{transect}")
@@ -1917,5 +1914,42 @@ test "a name that's in use gets its 412 even when there's no room for the file" 
     set_disk_fault(:full)
     expect_refusal(Write.replace.send(if_free()), 412, "name_taken")
     expect Write.add.send(if_free()).status() == 507
+  })
+}
+
+// Returns the names on a page of "casts", "shorelines" or "transects", and its `next`.
+fn page_of(kind: Str, query: Str) -> (List<Text>, Text?) {
+  reply = anonymous().get("/{kind}?{query}")
+  names = List.filled_by(reply.int_at("{kind}.size"), i => reply.text_at("{kind}.{i}.name"))
+  (names, if reply.json_at("next") == "null" { none } else { reply.text_at("next") })
+}
+
+fn next_of(kind: Str, query: Str) -> Text {
+  page_of(kind, query).1 else panic("it's the last page")
+}
+
+test "a list goes on from its own next, even after removals and a restart, and from nothing else" {
+  with_server(() => {
+    survey_t()
+    for name in ["u", "v", "w"] { _ = put_line(name, 5000, 0, 5000, 9000) }
+    _ = upload("b", "2010-06-01", shore(4200))
+    expect page_of("transects", "limit=2").0 == ["t", "u"]
+    expect page_of("transects", "limit=2&from=") == page_of("transects", "limit=2")
+    second = "limit=2&from={next_of("transects", "limit=2")}"
+    expect page_of("transects", second) == (["v", "w"], none)
+
+    for name in ["t", "u"] { _ = anonymous().delete("/transects/{name}") }
+    kill()
+    start([])
+    expect page_of("transects", second) == (["v", "w"], none)
+    for target in [
+      "/transects?from=null",
+      "/transects?from=u",
+      "/transects?from={next_of("shorelines", "limit=1")}",
+      "/shorelines?from=null",
+      "/casts?from=null",
+    ] {
+      expect_bad_parameter(anonymous().get(target), "from")
+    }
   })
 }

@@ -1953,3 +1953,55 @@ test "a list goes on from its own next, even after removals and a restart, and f
     }
   })
 }
+
+table Syllable | letters: Str {
+  letter       | "a"
+  accent       | "é"
+  signs        | "+ &%="
+  null         | "null"
+  list         | "casts."
+}
+
+// There are few of these, so one name often begins with another.
+type OddName = List<Syllable> where 1 <= it.size <= 2
+
+test "following next gives each name once, and any other from is refused" (
+  drawn: [OddName; 4],
+  limit: Slot,
+) {
+  set_time_limit(120s)
+  spelt = drawn.map(name => name.map(syllable => syllable.letters).join(""))
+  names = Set.of(spelt + ["n".repeat(94), "z"]).keys()
+  kinds = ["casts", "shorelines", "transects"]
+  with_server(() => {
+    _ = put_baseline()
+    for name in names {
+      expect put_cast(name.percent_encode(), 20_000).status() == 201
+      expect upload(name.percent_encode(), "2000-01-01", shore(500)).status() == 201
+    }
+
+    for kind in kinds {
+      var listed = List<Text>(), from: Text? = ""
+      while from is some(cursor) {
+        (page, next) = page_of(kind, "limit={limit + 1}&from={cursor}")
+        listed += page
+        expect listed.size <= names.size and not page.is_empty()
+        if next is some(real) {
+          expect page.size == limit + 1
+          for other in kinds {
+            sent = if other == kind { "{real}%22" } else { real }
+            expect_bad_parameter(anonymous().get("/{other}?from={sent}"), "from")
+          }
+        }
+
+        from = next
+      }
+
+      suffix = if kind == "transects" { "-00001" } else { "" }
+      expect listed == names.map(name => name + suffix).sorted()
+      for name in listed {
+        expect_bad_parameter(anonymous().get("/{kind}?from={name.percent_encode()}"), "from")
+      }
+    }
+  })
+}

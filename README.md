@@ -44,13 +44,15 @@ t1 grew by 20.00 cm a year until 2010, and has lost 59.99 a year since.
 | `PATCH /shorelines/:name` | Corrects its `date`, its `uncertainty_cm` or both. |
 | `GET`, `DELETE /shorelines/:name` | Shows or removes it. |
 | `GET /shorelines/:name/trace` | Its file, as it was uploaded. |
-| `GET /transects`, `GET /casts`, `GET /shorelines` | Lists by name, `?limit=` 100 at a time (up to 1,000). Pass a page's `next` as `?from=`. |
+| `GET /transects`, `GET /casts`, `GET /shorelines` | Lists by name, `?limit=` 100 at a time (up to 1,000). Pass a page's `next` as `?from=`, until it's null. |
 | `GET /transects/:name/crossings` | Where each shoreline crosses, and how far from the transect's start, by date. |
 | `GET /transects/:name/rates` | Its `rates`, or null if it has none, and when they were worked out. |
 | `GET /rates.csv` | A sheet with a row for each crossing, beside its transect's rates. |
 | `GET /healthz` | Says that the service is up. |
 
 On every route but `/healthz`, a parameter that the route doesn't take gets 400, which names it, even if what you asked for isn't there. Capitals matter.
+
+A `from` that isn't in the form of that list's `next` gets 400, and an empty one gives the first page. A `next` stays good across a restart, whatever has been removed.
 
 A transect's crossings and rates, and both sheets, take `?since=` and `?until=`. Both days are inside the span, and either may be left out. `earliest` and `latest` are still the dates of crossings, and a sheet still has every transect. A date that's empty, invalid or given twice gets 400, and so does a `since` that's after `until`.
 
@@ -117,6 +119,7 @@ Three of these are also checked on every change: the baseline doesn't move under
 - How many transects a cast has, their names, where they lie, which refusal it gets, and what its sheet says. They're compared with a plain walk along drawn baselines, and 10,000 of them with 60-digit arithmetic. The random changes above include casts.
 - Reading `since` and `until`, and the reply to a bad span. All four routes' answers for drawn spans are compared with the plain model, and with the server's own once the other shorelines have been removed.
 - That each route takes its own parameters and refuses any other.
+- That following `next` gives each of a list's items once, and that any other `from` is refused.
 - Which names get a ' in a sheet. No real spreadsheet is tried.
 - Reading trace files, with a point for every line, and refusing one with a gap or a cell that runs past its line.
 - That a transect starts on the baseline, that a valid baseline or transect is accepted, and that adding or removing a transect leaves the other transects and the shorelines alone.

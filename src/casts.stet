@@ -43,8 +43,7 @@ CastPage is Json { writes_null = true }
 
 fn list(_: Anyone, request: Request, query: PageQuery) -> CastPage {
   database.read(request, state => {
-    page =
-      state.casts.all().page(query.from, query.limit, (name, it) => some(view(state, name, it)))
+    page = query.page(:casts, state.casts.all(), (name, it) => view(state, name, it))
     CastPage { casts: page.items, next: page.next }
   })
 }

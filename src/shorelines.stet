@@ -49,7 +49,7 @@ ShorelinePage is Json { writes_null = true }
 
 fn list(_: Anyone, request: Request, query: PageQuery) -> ShorelinePage {
   database.read(request, state => {
-    page = state.shorelines.all().page(query.from, query.limit, (name, it) => some(view(name, it)))
+    page = query.page(:shorelines, state.shorelines.all(), (name, it) => view(name, it))
     ShorelinePage { shorelines: page.items, next: page.next }
   })
 }

@@ -29,8 +29,7 @@ TransectPage is Json { writes_null = true }
 
 fn list(_: Anyone, request: Request, query: PageQuery) -> TransectPage {
   database.read(request, state => {
-    page =
-      state.transects.all().page(query.from, query.limit, (name, it) => some(view(name, it.line)))
+    page = query.page(:transects, state.transects.all(), (name, it) => view(name, it.line))
     TransectPage { transects: page.items, next: page.next }
   })
 }

@@ -29,8 +29,8 @@ def date_of(n):
     return datetime.date(2000, 1, 1) + datetime.timedelta(4 * n)
 
 
-def upload(n, file, expect=201, key=None):
-    call("PUT", f"/shorelines/s{n}?date={date_of(n)}&uncertainty_cm={n + 1}", file, expect, key=key)
+def upload(n, file, expect=201, **options):
+    call("PUT", f"/shorelines/s{n}?date={date_of(n)}&uncertainty_cm={n + 1}", file, expect, **options)
 
 
 def check_sheet(query="", shorelines=SHORELINES):
@@ -56,6 +56,13 @@ try:
     call("PUT", "/transects/one-too-many", transect(0), 409)
     step(f"{TRANSECTS} transects")
 
+    names, cursor = [], ""
+    for _ in range(TRANSECTS // 1000):
+        page = json.load(call("GET", f"/transects?limit=1000&from={cursor}"))
+        names, cursor = names + [it["name"] for it in page["transects"]], page["next"]
+    assert cursor is None and names == sorted(f"t{i}" for i in range(TRANSECTS))
+    step("their list, in the largest pages")
+
     for n in range(SHORELINES):
         upload(n, trace(n, POINTS if n < LONG else 1_000))
     upload(0, trace(0, POINTS + 1), 413)
@@ -67,6 +74,9 @@ try:
     largest_file = trace(0, POINTS).replace("\n", padding).ljust(MAX_FILE_BYTES, "\n")
     upload(0, largest_file, 200, key="largest")
     upload(0, largest_file[:-2] + "\r\n", 409, key="largest")
+    upload(0, largest_file, 412, if_free=True)
+    upload(0, largest_file[:-2] + '"\n', 400)
+    call("PUT", "/shorelines/s0?date=2000-01-01&uncertainty_cm=1&units=m", largest_file, 400)
     assert call("GET", "/shorelines/s0/trace").read() == largest_file.encode()
     step("the largest file, up and down")
 

@@ -2,12 +2,14 @@
 import http.client, json, os, subprocess, time
 
 
-def call(method, path, body=None, expect=200, connection=None, key=None):
+def call(method, path, body=None, expect=200, connection=None, key=None, if_free=False):
     connection = connection or connect()
     is_json = isinstance(body, dict)
     headers = {"content-type": "application/json" if is_json else "text/csv"}
     if key:
         headers["idempotency-key"] = key
+    if if_free:
+        headers["if-none-match"] = "*"
     connection.request(method, path, json.dumps(body) if is_json else body, headers)
     reply = connection.getresponse()
     assert reply.status == expect, (method, path, reply.status, reply.read(500))

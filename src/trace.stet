@@ -144,7 +144,6 @@ pub fn Trace.first_crossing(self, line: Line) -> Fraction? {
 
     spec was = first
     for i in from..to {
-      invariant @is_met_at(line, first)
       invariant every at: Fraction {
         if is_no_later(was, at) { is_no_later(first, at) }
       }
@@ -155,6 +154,7 @@ pub fn Trace.first_crossing(self, line: Line) -> Fraction? {
     }
   }
 
+  // A run that isn't a candidate has no approach, so the line misses all of it.
   prove every i in 0..segments { @is_met_no_sooner(line, i, first) } by {
     run_is_approached_first(self, line, i)
   }

@@ -13,7 +13,8 @@ const names_in<T: http.Query>: List<Str> = format.names_of<T, http.InQuery>()
 // A route that isn't listed takes none.
 table taken_by(method: Str, pattern: Str) -> [Str] {
   "GET" or "HEAD" | "/transects" or "/casts" or "/shorelines" => names_in<PageQuery>
-  "GET" or "HEAD" | "/transects/:name/crossings" or "/transects/:name/rates" => names_in<SpanQuery>
+  "GET" or "HEAD" | "/transects/:name/crossings"              => names_in<SpanQuery>
+  "GET" or "HEAD" | "/transects/:name/rates"                  => names_in<SpanQuery>
   "GET" or "HEAD" | "/rates.csv" or "/casts/:name/rates.csv"  => names_in<SpanQuery>
   "PUT"           | "/shorelines/:name"                       => names_in<Survey>
   _               | _                                         => []

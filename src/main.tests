@@ -1867,16 +1867,17 @@ test "an upload with If-None-Match: * is saved only under a free name" {
   })
 }
 
-test "of sixteen surveys that are sent at once for one free name, just one is saved" {
+test "of several surveys that are sent at once for one free name, just one is saved" {
   set_time_limit(120s)
+  senders = each(2, 16)  // Two can be tried in many more orders.
   with_server(() => {
     survey_t()
-    statuses = simulate(only: [], () => tasks.map_index(16, i => {
+    statuses = simulate(only: [], () => tasks.map_index(senders, i => {
       upload("c", "{2001 + i}-06-01", shore(5000 + i), by: if_free()).status()
     }))
 
     saved = statuses.find(201) else panic("none was saved")
-    expect statuses.count(status => status == 412) == 15
+    expect statuses.count(status => status == 412) == senders - 1
     expect saved_date("c") == "{2001 + saved}-06-01"
     expect anonymous().get("/shorelines/c/trace").body == shore(5000 + saved)
     expect crossings("t") == ["a 4000.00", "c {5000 + saved}.00"]

@@ -80,11 +80,15 @@ try:
     assert call("GET", "/shorelines/s0/trace").read() == largest_file.encode()
     step("the largest file, up and down")
 
-    # Every segment crosses every transect, which is a billion crossings to compare. Whether that
-    # runs out of time depends on the machine, so it's only tried on request.
+    # Every segment of these crosses every transect. The zigzag creeps outward, so most of it is
+    # skipped, but the scribble has a billion crossings to compare. Whether that runs out of time
+    # depends on the machine, so it's only tried on request.
     if os.environ.get("SCRIBBLE"):
         zigzag = "x,y\n" + "".join(f"{WEST + i % 2 * WIDTH},{SOUTH + 1 + i}\n" for i in range(POINTS))
-        upload(0, zigzag, 422)
+        upload(0, zigzag, 200)
+        upload(0, largest_file, 200)
+        scribble = "x,y\n" + f"{WEST},{SOUTH + 1}\n{WEST + WIDTH},{SOUTH + 100_000}\n" * (POINTS // 2)
+        upload(0, scribble, 422)
         assert call("GET", "/shorelines/s0/trace").read() == largest_file.encode()
         step("a scribble, which is refused")
 

@@ -226,6 +226,16 @@ fn end_point_rate(transect: Str) -> Text {
   rates_of(transect).json_at("rates.end_point_cm_per_year")
 }
 
+// Returns the transect's count of crossings, and then its dates and both rates if it has any.
+fn rates_text(transect: Str, query: Str = "") -> Text {
+  reply = rates_of(transect, query)
+  count = reply.int_at("crossing_count")
+  if reply.json_at("rates") == "null" { return "{count}" }
+  dates = ["earliest", "latest"].map(field => reply.text_at("rates.{field}"))
+  rates = ["end_point", "weighted"].map(kind => reply.json_at("rates.{kind}_cm_per_year"))
+  "{count} {dates.join(" ")} {rates.join(" ")}"
+}
+
 test "a transect has no rate until it has two crossings" {
   with_server(() => {
     expect rates_of("a").status() == 404
@@ -375,93 +385,92 @@ test "the sheet has every transect's crossings and rates, and blanks where there
   })
 }
 
-// The transect t1, which runs 90 m out to sea from x = 500.
-fn cast_t1() {
+// The baseline, and the transect t, which runs 90 m out to sea from its middle.
+fn place_t() {
   _ = put_baseline()
-  _ = put_line("t1", 500, 0, 500, 9000)
+  _ = put_line("t", 5000, 0, 5000, 9000)
 }
 
-// Uploads a stretch of shore that crosses t1 at y.
+// Adds a straight shoreline that's dated 1 June.
 fn survey(name: Str, year: Int, y: Int, uncertainty_cm: Int = 100) {
-  expect upload(name, "{year}-06-01", shore(y, 0, 1000), uncertainty_cm).status() == 201
+  expect upload(name, "{year}-06-01", shore(y), uncertainty_cm).status() == 201
 }
 
-// Returns the end-point rate and the weighted one.
-fn both_rates(transect: Str) -> Text {
-  "{end_point_rate(transect)} {rates_of(transect).json_at("rates.weighted_cm_per_year")}"
+// The transect t, and the shoreline a, which crosses it at 40 m.
+fn survey_t() {
+  place_t()
+  survey("a", 2000, 4000)
 }
 
 test "an island doesn't make a still shore retreat, and is still listed" {
   with_server(() => {
-    cast_t1()
+    place_t()
     survey("a", 2000, 5000)
     survey("b", 2000, 100)
     survey("c", 2020, 100)
     survey("d", 2020, 5000)
-    expect both_rates("t1") == "0.00 0.00" and rates_of("t1").int_at("crossing_count") == 4
-    expect crossings("t1") == ["a 5000.00", "b 100.00", "c 100.00", "d 5000.00"]
+    expect rates_text("t") == "4 2000-06-01 2020-06-01 0.00 0.00"
+    expect crossings("t") == ["a 5000.00", "b 100.00", "c 100.00", "d 5000.00"]
     expect exported()[1..] == [
-      "t1,4,2000-06-01,2020-06-01,0.00,0.00,a,2000-06-01,100,500.00,5000.00,5000.00",
-      "t1,4,2000-06-01,2020-06-01,0.00,0.00,b,2000-06-01,100,500.00,100.00,100.00",
-      "t1,4,2000-06-01,2020-06-01,0.00,0.00,c,2020-06-01,100,500.00,100.00,100.00",
-      "t1,4,2000-06-01,2020-06-01,0.00,0.00,d,2020-06-01,100,500.00,5000.00,5000.00",
+      "t,4,2000-06-01,2020-06-01,0.00,0.00,a,2000-06-01,100,5000.00,5000.00,5000.00",
+      "t,4,2000-06-01,2020-06-01,0.00,0.00,b,2000-06-01,100,5000.00,100.00,100.00",
+      "t,4,2000-06-01,2020-06-01,0.00,0.00,c,2020-06-01,100,5000.00,100.00,100.00",
+      "t,4,2000-06-01,2020-06-01,0.00,0.00,d,2020-06-01,100,5000.00,5000.00,5000.00",
     ]
   })
 }
 
 test "an island in one survey counts only if there's nothing nearer, however sure it is" {
   with_server(() => {
-    cast_t1()
+    place_t()
     survey("b", 2000, 100)
     survey("c", 2020, 100)
     survey("d", 2020, 5000, 50)
-    expect both_rates("t1") == "0.00 0.00"
+    expect rates_text("t") == "3 2000-06-01 2020-06-01 0.00 0.00"
     _ = anonymous().delete("/shorelines/c")
-    expect both_rates("t1") == "245.00 245.00"
+    expect rates_text("t") == "2 2000-06-01 2020-06-01 245.00 245.00"
   })
 }
 
 test "of two shorelines at one place on one date, just the less uncertain counts" {
   with_server(() => {
-    cast_t1()
-    survey("a", 2000, 4000)
+    survey_t()
     survey("b", 2004, 3000, 200)
     survey("c", 2004, 3000, 50)
     survey("d", 2020, 3600)
-    expect both_rates("t1") == "-20.00 9.68"
+    expect rates_text("t") == "4 2000-06-01 2020-06-01 -20.00 9.68"
     _ = anonymous().delete("/shorelines/c")
-    expect both_rates("t1") == "-20.00 -14.10"
+    expect rates_text("t") == "3 2000-06-01 2020-06-01 -20.00 -14.10"
   })
 }
 
 test "a file with an empty line between two stretches is refused, and replaces nothing" {
   line_end = each("\n", "\r\n")
   with_server(() => {
-    cast_t1()
-    survey("a", 2000, 4000)
-    kept = rates_of("t1").body
+    survey_t()
+    kept = rates_of("t").body
     wait(1m)
 
-    file = "x,y\n0,4000\n400,4000\n\n600,6000\n1000,6000\n".replace("\n", line_end)
+    file = "x,y\n0,4000\n4000,4000\n\n6000,6000\n10000,6000\n".replace("\n", line_end)
     for name in ["a", "b"] {
       refusal = upload(name, "2000-06-01", file)
       expect refusal.status() == 400 and refusal.contains("line 4 ")
       expect refusal.contains("upload separate stretches as separate shorelines")
     }
 
-    expect crossings("t1") == ["a 4000.00"] and rates_of("t1").body == kept
-    expect anonymous().get("/shorelines/a/trace").body == shore(4000, 0, 1000)
+    expect crossings("t") == ["a 4000.00"] and rates_of("t").body == kept
+    expect anonymous().get("/shorelines/a/trace").body == shore(4000)
     expect anonymous().get("/shorelines/b").status() == 404
   })
 }
 
 test "empty lines are harmless before the first point and after the last, but not in a cell" {
   with_server(() => {
-    cast_t1()
-    expect upload("a", "2000-06-01", "x,y\n\n0,4000\n1000,4000\n\n\n").status() == 201
-    noted = "x,y,note\n0,4000,\"one\n\ntwo\"\n1000,4000,\n"
+    place_t()
+    expect upload("a", "2000-06-01", "x,y\n\n0,4000\n10000,4000\n\n\n").status() == 201
+    noted = "x,y,note\n0,4000,\"one\n\ntwo\"\n10000,4000,\n"
     expect_overrun(upload("b", "2000-06-01", noted), 2)
-    expect crossings("t1") == ["a 4000.00"]
+    expect crossings("t") == ["a 4000.00"]
   })
 }
 
@@ -625,9 +634,7 @@ fn with_key(key: Str) -> TestClient { anonymous().with_header("idempotency-key",
 
 fn saved_date(name: Str) -> Text { anonymous().get("/shorelines/{name}").text_at("date") }
 
-fn upload_with_key() -> Reply {
-  upload("a", "2000-06-01", shore(4000, 0, 1000), by: with_key("k"))
-}
+fn upload_with_key() -> Reply { upload("a", "2000-06-01", shore(4000), by: with_key("k")) }
 
 fn expect_repeat_of(first: Reply, repeat: Reply) {
   expect repeat.status() == first.status() and repeat.body == first.body
@@ -635,7 +642,7 @@ fn expect_repeat_of(first: Reply, repeat: Reply) {
 
 test "a retried upload undoes neither a correction nor a removal" {
   with_server(() => {
-    cast_t1()
+    place_t()
     first = upload_with_key()
     expect first.status() == 201
     expect correct("a", `{"date":"2001-06-01"}`).status() == 200
@@ -655,8 +662,8 @@ test "a retried upload undoes neither a correction nor a removal" {
 
 test "another upload is refused under a used key, and wins without one" {
   with_server(() => {
-    cast_t1()
-    file = shore(4000, 0, 1000)
+    place_t()
+    file = shore(4000)
     expect upload_with_key().status() == 201
     expect upload("a", "2010-06-01", file, by: with_key("k")).status() == 409
     expect saved_date("a") == "2000-06-01"
@@ -779,7 +786,7 @@ test "an upload that races its own retry and a correction is done once" {
   client = each(with_key("k"), if_free(with_key("k")))
   with_server(() => {
     statuses = simulate(only: [], () => tasks.map_index(3, i => {
-      status = upload("a", "2000-06-01", shore(4000, 0, 1000), by: client).status()
+      status = upload("a", "2000-06-01", shore(4000), by: client).status()
       if i == 0 { expect correct("a", `{"date":"2001-06-01"}`).status() == 200 }
       status
     }))
@@ -796,7 +803,7 @@ test "whatever fails, an upload and its key are saved together or not at all" {
     is_saved = correct("a", `{"date":"2001-06-01"}`).status() == 200
     expect upload_with_key().status() == 201
     expect saved_date("a") == if is_saved { "2001-06-01" } else { "2000-06-01" }
-    expect anonymous().get("/shorelines/a/trace").body == shore(4000, 0, 1000)
+    expect anonymous().get("/shorelines/a/trace").body == shore(4000)
   })
 }
 
@@ -1445,7 +1452,9 @@ test "callers who cast, upload and remove at once leave no crossing or rate behi
     }))
 
     expect names_of("casts") == ["north"] and names_of("transects").size == 5
-    for name in names_of("transects") { expect both_rates(name) == "100.00 100.00" }
+    for name in names_of("transects") {
+      expect rates_text(name) == "2 2000-01-01 2004-01-01 100.00 100.00"
+    }
   })
 }
 
@@ -1471,26 +1480,17 @@ fn survey_sixty_years() {
   _ = upload("d", "2020-06-01", shore(3400), 50)
 }
 
-// Returns north-00001's count of crossings, and then its dates and both rates if it has any.
-fn north_rates(query: Str) -> Text {
-  reply = rates_of("north-00001", query)
-  count = reply.int_at("crossing_count")
-  if reply.json_at("rates") == "null" { return "{count}" }
-  dates = ["earliest", "latest"].map(field => reply.text_at("rates.{field}"))
-  rates = ["end_point", "weighted"].map(kind => reply.json_at("rates.{kind}_cm_per_year"))
-  "{count} {dates.join(" ")} {rates.join(" ")}"
-}
-
 test "a span's rates use only the shorelines that are dated inside it" {
   with_server(() => {
     survey_sixty_years()
-    expect north_rates("?since=1980-06-01") == "3 1980-06-01 2020-06-01 -40.00 -42.86"
-    expect north_rates("?until=2000-06-01") == "3 1960-06-01 2000-06-01 15.00 15.00"
-    expect north_rates("?since=1980-06-02&until=2030-01-01")
+    expect rates_text("north-00001", "?since=1980-06-01") == "3 1980-06-01 2020-06-01 -40.00 -42.86"
+    expect rates_text("north-00001", "?until=2000-06-01") == "3 1960-06-01 2000-06-01 15.00 15.00"
+    expect rates_text("north-00001", "?since=1980-06-02&until=2030-01-01")
       == "2 2000-06-01 2020-06-01 -60.00 -60.00"
-    expect north_rates("?until=2000-05-31") == "2 1960-06-01 1980-06-01 50.00 50.00"
-    expect north_rates("") == "4 1960-06-01 2020-06-01 -10.00 -18.55"
-    expect north_rates("?since=0001-01-01&until=9999-12-31") == north_rates("")
+    expect rates_text("north-00001", "?until=2000-05-31") == "2 1960-06-01 1980-06-01 50.00 50.00"
+    expect rates_text("north-00001") == "4 1960-06-01 2020-06-01 -10.00 -18.55"
+    expect rates_text("north-00001", "?since=0001-01-01&until=9999-12-31")
+      == rates_text("north-00001")
   })
 }
 
@@ -1498,14 +1498,16 @@ test "a span lists its own crossings, and has no rate unless they have two dates
   with_server(() => {
     survey_sixty_years()
     one_day = "?since=1980-06-01&until=1980-06-01"
-    expect crossings("north-00002", one_day) == ["b 5000.00"] and north_rates(one_day) == "1"
+    expect crossings("north-00002", one_day) == ["b 5000.00"]
+    expect rates_text("north-00001", one_day) == "1"
 
     _ = upload("bar", "1980-06-01", shore(7000))
     expect crossings("north-00002", one_day) == ["b 5000.00", "bar 7000.00"]
-    expect north_rates(one_day) == "2"
+    expect rates_text("north-00001", one_day) == "2"
 
     for empty in ["?until=1960-05-31", "?since=1980-06-02&until=2000-05-31", "?since=2020-06-02"] {
-      expect crossings("north-00002", empty).is_empty() and north_rates(empty) == "0"
+      expect crossings("north-00002", empty).is_empty()
+      expect rates_text("north-00001", empty) == "0"
     }
   })
 }
@@ -1514,8 +1516,8 @@ test "a span's rates are never kept, and leave the kept ones alone" {
   with_server(() => {
     survey_sixty_years()
     recent = "?since=2000-01-01"
-    expect north_rates(recent) == "2 2000-06-01 2020-06-01 -60.00 -60.00"
-    expect north_rates("") == "4 1960-06-01 2020-06-01 -10.00 -18.55"
+    expect rates_text("north-00001", recent) == "2 2000-06-01 2020-06-01 -60.00 -60.00"
+    expect rates_text("north-00001") == "4 1960-06-01 2020-06-01 -10.00 -18.55"
     kept = rates_of("north-00001").body
     wait(1m)
 
@@ -1528,7 +1530,7 @@ test "a span's rates are never kept, and leave the kept ones alone" {
     // A corrected date takes a shoreline into the span or out of it.
     _ = correct("b", `{"date":"2000-06-01"}`)
     _ = correct("c", `{"date":"1999-12-31"}`)
-    expect north_rates(recent) == "2 2000-06-01 2020-06-01 -80.00 -80.00"
+    expect rates_text("north-00001", recent) == "2 2000-06-01 2020-06-01 -80.00 -80.00"
   })
 }
 
@@ -1557,8 +1559,8 @@ test "a bad span gets 400 that names the parameter, and a good one finds nothing
       ("until=1980-06-01&until=2000-06-01", "until"),
     ] {
       for refusal in [anonymous().get("{path}?{query}"), anonymous().get("{unknown}?{query}")] {
-        expect_refusal(refusal, 400, "bad_request", "{field}: ")
-        expect refusal.text_at("field") == field and not refusal.contains("crossing_count")
+        expect_bad_parameter(refusal, field)
+        expect not refusal.contains("crossing_count")
       }
     }
 
@@ -1649,21 +1651,17 @@ test "callers who ask for different spans as a date is corrected each get their 
     survey_sixty_years()
     _ = simulate(only: [], () => tasks.map_index(4, i => match i {
       0 => expect correct("b", `{"date":"2000-06-01"}`).status() == 200
-      1 => expect north_rates("?until=1999-12-31") is "2 1960-06-01 1980-06-01 50.00 50.00" | "1"
-      2 => expect north_rates("").starts_with("4 1960-06-01 2020-06-01 -10.00 ")
+      1 => expect rates_text(
+        "north-00001",
+        "?until=1999-12-31",
+      ) is "2 1960-06-01 1980-06-01 50.00 50.00" | "1"
+      2 => expect rates_text("north-00001").starts_with("4 1960-06-01 2020-06-01 -10.00 ")
       else => expect exported("?since=2000-01-01")[1..].size is 6 | 9
     }))
 
-    expect north_rates("?until=1999-12-31") == "1"
-    expect north_rates("") == north_rates("?since=1960-06-01")
+    expect rates_text("north-00001", "?until=1999-12-31") == "1"
+    expect rates_text("north-00001") == rates_text("north-00001", "?since=1960-06-01")
   })
-}
-
-// The transect t, which runs 90 m out to sea, and the shoreline a, which crosses it at 40 m.
-fn survey_t() {
-  _ = put_baseline()
-  _ = put_line("t", 5000, 0, 5000, 9000)
-  _ = upload("a", "2000-06-01", shore(4000))
 }
 
 fn expect_bad_parameter(reply: Reply, name: Str) {
@@ -1674,14 +1672,13 @@ fn expect_bad_parameter(reply: Reply, name: Str) {
 test "a misspelt parameter is refused, and not taken for an open span" {
   with_server(() => {
     survey_t()
-    _ = upload("b", "2010-06-01", shore(4200))
-    _ = upload("c", "2020-06-01", shore(3600))
+    survey("b", 2010, 4200)
+    survey("c", 2020, 3600)
     for query in ["?until=2010-06-01", "?until=2010-06-01&"] {
-      expect rates_of("t", query)
-        .contains(`"end_point_cm_per_year":20.00,"weighted_cm_per_year":20.00`)
+      expect rates_text("t", query) == "2 2000-06-01 2010-06-01 20.00 20.00"
     }
 
-    expect rates_of("t", "?").json_at("rates.end_point_cm_per_year") == "-20.00"
+    expect rates_text("t", "?") == "3 2000-06-01 2020-06-01 -20.00 -20.00"
     expect_bad_parameter(rates_of("t", "?until=2010-06-01&Since=2000-01-01"), "Since")
     for path in [
       "/transects/t/rates",
@@ -1835,7 +1832,8 @@ test "a quoted cell is read if it ends on its own line, and that goes for the he
     file = noted_shore(`""""`, `"scarp, fresh"`)
     expect_overrun(upload("b", "2020-06-01", file.replace("note", "\"field\nnote\"")), 1)
     expect upload("b", "2020-06-01", file).status() == 201
-    expect crossings("t") == ["a 4000.00", "b 2000.00"] and both_rates("t") == "-100.00 -100.00"
+    expect crossings("t") == ["a 4000.00", "b 2000.00"]
+    expect rates_text("t") == "2 2000-06-01 2020-06-01 -100.00 -100.00"
   })
 }
 
@@ -1854,7 +1852,8 @@ test "an upload with If-None-Match: * is saved only under a free name" {
     expect anonymous().get("/shorelines/a/trace").body == shore(4000)
 
     first = upload("b", date, file, by: if_free(with_key("k")))
-    expect first.status() == 201 and both_rates("t") == "-20.00 -20.00"
+    expect first.status() == 201
+    expect rates_text("t") == "2 2000-06-01 2020-06-01 -20.00 -20.00"
     expect_repeat_of(first, upload("b", date, file, by: if_free(with_key("k"))))
     kill()
     start([])
@@ -1933,7 +1932,7 @@ test "a list goes on from its own next, even after removals and a restart, and f
   with_server(() => {
     survey_t()
     for name in ["u", "v", "w"] { _ = put_line(name, 5000, 0, 5000, 9000) }
-    _ = upload("b", "2010-06-01", shore(4200))
+    survey("b", 2010, 4200)
     expect page_of("transects", "limit=2").0 == ["t", "u"]
     expect page_of("transects", "limit=2&from=") == page_of("transects", "limit=2")
     second = "limit=2&from={next_of("transects", "limit=2")}"

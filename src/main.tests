@@ -978,55 +978,9 @@ fn checked_crossings(reply: Reply, seen: [Seen]) -> List<Text> {
   if rows.is_empty() { [",,,,,"] } else { rows }
 }
 
-// Compares the sheets, the casts and every transect's replies with the model.
-fn Coast.expect_agreement(edit self) {
-  began = Clock.now()
-  sheet = exported()
-  ended = Clock.now()
-  wait(1s)
-
-  names = @transects.keys().sorted()
-  expect names_of("transects") == names
-  for slot in 0..=2 {
-    if not names.has("t{slot}") { expect rates_of("t{slot}").status() == 404 }
-  }
-
-  var rows = List<Text>(), cast_rows = List.filled(@casts.size, List<Text>())
-  for name in names {
-    reply = rates_of(name)
-    edit placed = @transects.get(name) else panic("it was just listed")
-    seen = placed.line.crossings(@shores)
-    first_cells = checked_rates(reply, seen)
-    for rest in checked_crossings(anonymous().get("/transects/{name}/crossings"), seen) {
-      rows.push("{name},{first_cells},{rest}")
-    }
-
-    if placed.cast is some(slot) { cast_rows[slot].push(placed.cast_row(name, first_cells)) }
-
-    // The rates were kept if the crossings are the same, and otherwise the sheet worked them out.
-    if placed.served is some(earlier) and earlier.seen == seen {
-      expect reply.body == earlier.body
-    } else {
-      expect time.parse(reply.text_at("computed_at")) is some(at) and began <= at <= ended
-    }
-
-    placed.served = Served { seen, body: reply.body }
-  }
-
-  expect sheet[1..] == rows
-  for slot, cast in @casts {
-    if cast is none {
-      expect anonymous().get("/casts/c{slot}").status() == 404
-    } else {
-      expect count_in_cast("c{slot}") == cast_rows[slot].size
-      expect cast_sheet("c{slot}") == cast_rows[slot]
-    }
-  }
-}
-
-// Compares all four routes' answers for a span with a model that has only the span's shores.
-fn Coast.expect_agreement_in(self, window: Window) {
-  (query, shores) = (window.query(), window.uploads(@shores))
+// Compares all four reports for a query with the model's for these shores. The caller downloads
+// the sheet, since it may want to know when that happened.
+fn Coast.expect_reports(self, query: Str, shores: [Shore?], sheet: [Text]) {
   var rows = List<Text>(), cast_rows = List.filled(@casts.size, List<Text>())
   for name in @transects.keys().sorted() {
     placed = @transects.get(name) else panic("it was just listed")
@@ -1039,10 +993,57 @@ fn Coast.expect_agreement_in(self, window: Window) {
     if placed.cast is some(slot) { cast_rows[slot].push(placed.cast_row(name, first_cells)) }
   }
 
-  expect exported(query)[1..] == rows
+  expect sheet[1..] == rows
   for slot, cast in @casts {
     if cast is not none { expect cast_sheet("c{slot}", query) == cast_rows[slot] }
   }
+}
+
+fn Coast.expect_same_transects_and_casts(self) {
+  expect names_of("transects") == @transects.keys().sorted()
+  for slot in 0..=2 {
+    if not @transects.has("t{slot}") { expect rates_of("t{slot}").status() == 404 }
+  }
+
+  for slot, cast in @casts {
+    if cast is none {
+      expect anonymous().get("/casts/c{slot}").status() == 404
+    } else {
+      expect count_in_cast("c{slot}") == @transects.count((_, it) => it.cast == slot)
+    }
+  }
+}
+
+// Expects each transect's rates to have been kept if its crossings are as they were last time, and
+// otherwise to have been worked out between these two moments.
+fn Coast.expect_kept_rates(edit self, began: Moment, ended: Moment) {
+  for name, edit placed in @transects {
+    reply = rates_of(name)
+    seen = placed.line.crossings(@shores)
+    if placed.served is some(earlier) and earlier.seen == seen {
+      expect reply.body == earlier.body
+    } else {
+      expect time.parse(reply.text_at("computed_at")) is some(at) and began <= at <= ended
+    }
+
+    placed.served = Served { seen, body: reply.body }
+  }
+}
+
+// The sheet comes first, so it's what works out any rates that weren't kept.
+fn Coast.expect_agreement(edit self) {
+  began = Clock.now()
+  sheet = exported()
+  ended = Clock.now()
+  wait(1s)
+
+  @expect_same_transects_and_casts()
+  @expect_reports("", @shores, sheet)
+  @expect_kept_rates(began, ended)
+}
+
+fn Coast.expect_agreement_in(self, window: Window) {
+  @expect_reports(window.query(), window.uploads(@shores), exported(window.query()))
 }
 
 test "the server agrees with a plain model" (

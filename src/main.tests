@@ -7,18 +7,20 @@ import server/scenarios {
   Reply, TestClient, anonymous, count_files_containing, kill, move_clock, power_loss,
   set_disk_fault, start, wait,
 }
-import ./model {
-  Cast, Detail, Doubt, Drawing, Seen, Shore, Slot, Transect, Window, date_of, square,
+import ./scenes/client {
+  cast_north, cast_sheet, correct, count_in_cast, crossings, end_point_rate, everything,
+  expect_bad_parameter, expect_refusal, expect_repeat_of, exported, if_free, moved_baseline,
+  names_of, north_settings, page_of, put_baseline, put_cast, put_line, put_points, put_transect,
+  rates_of, rates_text, rows_at, saved_date, shore, straight_baseline, upload, with_key,
+}
+import ./scenes/coasts { place_t, survey, survey_coast, survey_t }
+import ./scenes/model {
+  Cast, Detail, Doubt, Drawing, Seen, Shore, Slot, Transect, Window, date_of, plainly, square,
 }
 
 with scenarios
 
-fn with_server(scenario: fn()) { scenarios.run(main, scenario) }
-
-// The tests' coast runs along the x axis, with the sea toward positive y.
-const straight_baseline = `{"points":[{"x":0,"y":0},{"x":10000,"y":0}]}`
-
-fn put_baseline(body: Str = straight_baseline) -> Reply { anonymous().put("/baseline", body) }
+pub fn with_server(scenario: fn()) { scenarios.run(main, scenario) }
 
 test "the baseline survives a crash" {
   with_server(() => {
@@ -43,17 +45,6 @@ test "a baseline needs two points, in whole centimetres and in range" {
     expect anonymous().get("/baseline").status() == 404
   })
 }
-
-fn put_line(name: Str, start_x: Int, start_y: Int, end_x: Int, end_y: Int) -> Reply {
-  body = json
-    .object()
-    .object("start", json.object().put("x", start_x).put("y", start_y))
-    .object("end", json.object().put("x", end_x).put("y", end_y))
-  anonymous().put("/transects/{name}", body.finish())
-}
-
-// Casts a transect 10 m straight out to sea.
-fn put_transect(name: Str, x: Int) -> Reply { put_line(name, x, 0, x, 1000) }
 
 test "a transect starts on the baseline, and has a length" {
   with_server(() => {
@@ -91,8 +82,6 @@ test "transects are listed by name, a page at a time" {
   })
 }
 
-const moved_baseline = `{"points":[{"x":0,"y":50},{"x":10000,"y":50}]}`
-
 test "the baseline is fixed while it has a transect" {
   with_server(() => {
     _ = put_baseline()
@@ -114,19 +103,6 @@ test "when one caller moves the baseline as another casts from it, only one succ
     expect statuses == [204, 422] or statuses == [409, 201]
   })
 }
-
-fn upload(
-  name: Str,
-  date: Str,
-  file: Str,
-  uncertainty_cm: Int = 100,
-  by: TestClient = anonymous(),
-) -> Reply {
-  by.put("/shorelines/{name}?date={date}&uncertainty_cm={uncertainty_cm}", file, :text)
-}
-
-// The file for a straight shore that's y from the baseline.
-fn shore(y: Int, from_x: Int = 0, to_x: Int = 10_000) -> Text { "x,y\n{from_x},{y}\n{to_x},{y}\n" }
 
 test "a shoreline's file is kept as it was sent, until it's replaced or removed" {
   with_server(() => {
@@ -157,14 +133,6 @@ test "a bad upload is refused, and leaves the old shoreline" {
     refusal = upload("s", "2001-01-01", "x,y\n1,2\n3,4.5\n")
     expect refusal.status() == 400 and refusal.contains("line 3")
     expect anonymous().get("/shorelines/s/trace").body == shore(500)
-  })
-}
-
-// Returns each crossing's shoreline and distance, in the order that they're listed.
-fn crossings(transect: Str, query: Str = "") -> List<Text> {
-  reply = anonymous().get("/transects/{transect}/crossings{query}")
-  List.filled_by(reply.int_at("crossings.size"), i => {
-    "{reply.text_at("crossings.{i}.shoreline")} {reply.json_at("crossings.{i}.distance_cm")}"
   })
 }
 
@@ -218,24 +186,6 @@ test "whatever fails, a correction is saved whole or not at all" {
   })
 }
 
-fn rates_of(transect: Str, query: Str = "") -> Reply {
-  anonymous().get("/transects/{transect}/rates{query}")
-}
-
-fn end_point_rate(transect: Str) -> Text {
-  rates_of(transect).json_at("rates.end_point_cm_per_year")
-}
-
-// Returns the transect's count of crossings, and then its dates and both rates if it has any.
-fn rates_text(transect: Str, query: Str = "") -> Text {
-  reply = rates_of(transect, query)
-  count = reply.int_at("crossing_count")
-  if reply.json_at("rates") == "null" { return "{count}" }
-  dates = ["earliest", "latest"].map(field => reply.text_at("rates.{field}"))
-  rates = ["end_point", "weighted"].map(kind => reply.json_at("rates.{kind}_cm_per_year"))
-  "{count} {dates.join(" ")} {rates.join(" ")}"
-}
-
 test "a transect has no rate until it has two crossings" {
   with_server(() => {
     expect rates_of("a").status() == 404
@@ -250,15 +200,6 @@ test "a transect has no rate until it has two crossings" {
     _ = anonymous().delete("/shorelines/old")
     expect rates_of("a").json_at("rates") == "null"
   })
-}
-
-// Two transects, which both advance by 25 cm a year.
-fn survey_coast() {
-  _ = put_baseline()
-  _ = put_transect("west", 100)
-  _ = put_transect("east", 900)
-  _ = upload("old", "2000-01-01", shore(500))
-  _ = upload("new", "2004-01-01", shore(600))
 }
 
 test "rates are kept until a shoreline that crosses their transect changes" {
@@ -333,8 +274,6 @@ test "callers who upload, cast and read at once leave no rate out of date" {
   })
 }
 
-fn correct(name: Str, body: Str) -> Reply { anonymous().patch("/shorelines/{name}", body) }
-
 test "a shoreline's date or uncertainty can be corrected without its file" {
   with_server(() => {
     survey_coast()
@@ -353,13 +292,6 @@ test "a shoreline's date or uncertainty can be corrected without its file" {
     expect anonymous().get("/shorelines/new/trace").body == shore(600)
   })
 }
-
-// Returns the sheet's rows, each with its cells joined by commas.
-fn rows_at(path: Str) -> List<Text> {
-  csv.rows(anonymous().get(path).body, ',').map(row => row.join(","))
-}
-
-fn exported(query: Str = "") -> List<Text> { rows_at("/rates.csv{query}") }
 
 test "the sheet has every transect's crossings and rates, and blanks where there's no rate" {
   with_server(() => {
@@ -383,23 +315,6 @@ test "the sheet has every transect's crossings and rates, and blanks where there
       "west,3,2000-01-01,2004-01-01,25.00,25.09,new,2004-01-01,100,100.00,600.00,600.00",
     ]
   })
-}
-
-// The baseline, and the transect t, which runs 90 m out to sea from its middle.
-fn place_t() {
-  _ = put_baseline()
-  _ = put_line("t", 5000, 0, 5000, 9000)
-}
-
-// Adds a straight shoreline that's dated 1 June.
-fn survey(name: Str, year: Int, y: Int, uncertainty_cm: Int = 100) {
-  expect upload(name, "{year}-06-01", shore(y), uncertainty_cm).status() == 201
-}
-
-// The transect t, and the shoreline a, which crosses it at 40 m.
-fn survey_t() {
-  place_t()
-  survey("a", 2000, 4000)
 }
 
 test "an island doesn't make a still shore retreat, and is still listed" {
@@ -630,15 +545,7 @@ test "whatever fails, a shoreline's file, crossings and rates change together or
   })
 }
 
-fn with_key(key: Str) -> TestClient { anonymous().with_header("idempotency-key", key) }
-
-fn saved_date(name: Str) -> Text { anonymous().get("/shorelines/{name}").text_at("date") }
-
 fn upload_with_key() -> Reply { upload("a", "2000-06-01", shore(4000), by: with_key("k")) }
-
-fn expect_repeat_of(first: Reply, repeat: Reply) {
-  expect repeat.status() == first.status() and repeat.body == first.body
-}
 
 test "a retried upload undoes neither a correction nor a removal" {
   with_server(() => {
@@ -707,13 +614,6 @@ fn Write.send(self, by: TestClient) -> Reply {
     :add_cast_with_other_length => by.put("/casts/south", north_settings.replace("9000", "8000"))
     :remove_cast => by.delete("/casts/north")
   }
-}
-
-// The shorelines, their files, the casts, the crossings and the kept rates, a minute from now.
-fn everything() -> List<Text> {
-  wait(1m)
-  paths = ["/shorelines", "/shorelines/new/trace", "/casts", "/rates.csv", "/transects/west/rates"]
-  paths.map(path => anonymous().get(path).body) + ["{count_files_containing("x,y\n")} files"]
 }
 
 test "for a day, any write's repeat gets the first reply, and changes nothing" {
@@ -939,8 +839,6 @@ fn Coast.act(edit self, action: Action) {
   }
 }
 
-const plainly = Drawing { detail: :plain, is_reversed: false }
-
 fn rounds_to(value: F64, reported: Str) -> Bool {
   reported.to_float() is some(number) and (number - value).abs() <= 0.005_000_1
 }
@@ -1103,32 +1001,9 @@ test "rates follow the model, whatever the shorelines' names and order" (shores:
   })
 }
 
-fn put_cast(name: Str, spacing_cm: Int, length_cm: Int = 9000, side: Str = "left") -> Reply {
-  body = json.object().put("spacing_cm", spacing_cm).put("length_cm", length_cm).put("side", side)
-  anonymous().put("/casts/{name}", body.finish())
-}
-
-const north_settings = `{"spacing_cm":5000,"length_cm":9000,"side":"left"}`
-
-// On the straight baseline, it has transects at 0, 5000 and 10000.
-fn cast_north(by: TestClient = anonymous()) -> Reply { by.put("/casts/north", north_settings) }
-
-fn put_points(points: [(Int, Int)]) {
-  listed = points.map(((x, y)) => json.object().put("x", x).put("y", y).finish())
-  expect put_baseline("\{\"points\":[{listed.join(",")}]}").status() == 204
-}
-
-// Returns the names on a list's first page.
-fn names_of(kind: Str) -> List<Text> { page_of(kind, "").0 }
-
 fn line_of(transect: Str) -> List<Int> {
   reply = anonymous().get("/transects/{transect}")
   ["start.x", "start.y", "end.x", "end.y"].map(field => reply.int_at(field))
-}
-
-fn expect_refusal(reply: Reply, status: Int, code: Str, saying: Str = "") {
-  expect reply.status() == status and reply.text_at("error") == code
-  expect reply.text_at("message").contains(saying)
 }
 
 test "a cast makes its transects, and can be sent again but not changed" {
@@ -1249,8 +1124,6 @@ test "a cast may fill all the room for transects" {
   })
 }
 
-fn count_in_cast(cast: Str) -> Int { anonymous().get("/casts/{cast}").int_at("transect_count") }
-
 test "a removed transect doesn't come back, and one that takes its name isn't the cast's" {
   with_server(() => {
     _ = put_baseline()
@@ -1310,11 +1183,6 @@ test "a cast keeps its transects when a shoreline changes, and takes no other ca
     expect put_cast("north", 6000, 400).status() == 201
     expect crossings("north-00001").is_empty() and crossings("north2-00001") == ["s 500.00"]
   })
-}
-
-// Returns the rows below the header.
-fn cast_sheet(cast: Str, query: Str = "") -> List<Text> {
-  copy rows_at("/casts/{cast}/rates.csv{query}")[1..]
 }
 
 // Casts north between the uploads of two surveys. The second stops short of north-00003.
@@ -1665,11 +1533,6 @@ test "callers who ask for different spans as a date is corrected each get their 
   })
 }
 
-fn expect_bad_parameter(reply: Reply, name: Str) {
-  expect_refusal(reply, 400, "bad_request", "{name}: ")
-  expect reply.text_at("field") == name
-}
-
 test "a misspelt parameter is refused, and not taken for an open span" {
   with_server(() => {
     survey_t()
@@ -1838,10 +1701,6 @@ test "a quoted cell is read if it ends on its own line, and that goes for the he
   })
 }
 
-fn if_free(client: TestClient = anonymous()) -> TestClient {
-  client.with_header("If-None-Match", "*")
-}
-
 test "an upload with If-None-Match: * is saved only under a free name" {
   with_server(() => {
     survey_t()
@@ -1916,13 +1775,6 @@ test "a name that's in use gets its 412 even when there's no room for the file" 
     expect_refusal(Write.replace.send(if_free()), 412, "name_taken")
     expect Write.add.send(if_free()).status() == 507
   })
-}
-
-// Returns the names on a page of "casts", "shorelines" or "transects", and its `next`.
-fn page_of(kind: Str, query: Str) -> (List<Text>, Text?) {
-  reply = anonymous().get("/{kind}?{query}")
-  names = List.filled_by(reply.int_at("{kind}.size"), i => reply.text_at("{kind}.{i}.name"))
-  (names, if reply.json_at("next") == "null" { none } else { reply.text_at("next") })
 }
 
 fn next_of(kind: Str, query: Str) -> Text {

@@ -44,6 +44,8 @@ pub table Detail | steps: Int {
 // The same shore can be written in many ways, and none of them changes a crossing.
 pub data Drawing { detail: Detail, is_reversed: Bool }
 
+pub const plainly = Drawing { detail: :plain, is_reversed: false }
+
 pub fn Shore.file(self, drawing: Drawing) -> Text {
   steps = drawing.detail.steps
   var rows: List<Text> = ["{@path[0].0 * square},{@path[0].1 * square}\n"]

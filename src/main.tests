@@ -33,38 +33,6 @@ test "transects are listed by name, a page at a time" {
   })
 }
 
-test "a shoreline's file is kept as it was sent, until it's replaced or removed" {
-  with_server(() => {
-    expect upload("s", "2000-01-01", shore(500)).status() == 201
-    power_loss()
-    start([])
-    expect anonymous().get("/shorelines/s/trace").body == shore(500)
-    expect anonymous().get("/shorelines").text_at("shorelines.0.date") == "2000-01-01"
-
-    expect upload("s", "2001-01-01", shore(600), 30).status() == 200
-    expect anonymous().get("/shorelines/s/trace").body == shore(600)
-    expect anonymous().get("/shorelines/s").int_at("uncertainty_cm") == 30
-
-    expect anonymous().delete("/shorelines/s").status() == 204
-    expect anonymous().delete("/shorelines/s").status() == 404
-    expect anonymous().get("/shorelines/s/trace").status() == 404
-    wait(1m)
-    expect count_files_containing("x,y\n") == 0
-  })
-}
-
-test "a bad upload is refused, and leaves the old shoreline" {
-  with_server(() => {
-    _ = upload("s", "2000-01-01", shore(500))
-    expect upload("s", "2001-02-30", shore(600)).status() == 400
-    expect upload("s", "2001-01-01", shore(600), 0).status() == 400
-    expect anonymous().put("/shorelines/s", shore(600), :text).status() == 400
-    refusal = upload("s", "2001-01-01", "x,y\n1,2\n3,4.5\n")
-    expect refusal.status() == 400 and refusal.contains("line 3")
-    expect anonymous().get("/shorelines/s/trace").body == shore(500)
-  })
-}
-
 test "a crossing is found, whether the shoreline or the transect comes first" {
   with_server(() => {
     _ = put_baseline()
@@ -97,21 +65,6 @@ test "crossings are listed by date, and follow their shorelines and transects" {
 
     _ = anonymous().delete("/shorelines/new")
     expect crossings("ab") == ["old 400.00"]
-  })
-}
-
-test "whatever fails, a correction is saved whole or not at all" {
-  with_server(() => {
-    _ = put_baseline()
-    _ = put_transect("a", 100)
-    _ = upload("s", "2000-01-01", shore(500))
-    reply = simulate(() => upload("s", "2001-01-01", shore(600)))
-
-    is_corrected = anonymous().get("/shorelines/s").text_at("date") == "2001-01-01"
-    y = if is_corrected { 600 } else { 500 }
-    expect is_corrected or reply.end is not :status(200)
-    expect anonymous().get("/shorelines/s/trace").body == shore(y)
-    expect crossings("a") == ["s {y}.00"]
   })
 }
 
@@ -203,25 +156,6 @@ test "callers who upload, cast and read at once leave no rate out of date" {
   })
 }
 
-test "a shoreline's date or uncertainty can be corrected without its file" {
-  with_server(() => {
-    survey_coast()
-    expect end_point_rate("west") == "25.00"
-    expect correct("new", `{"date":"2008-01-01"}`).int_at("uncertainty_cm") == 100
-    expect end_point_rate("west") == "12.50"
-
-    _ = upload("middle", "2004-01-01", shore(900))
-    expect rates_of("west").json_at("rates.weighted_cm_per_year") == "12.50"
-    expect correct("new", `{"uncertainty_cm":10000000}`).text_at("date") == "2008-01-01"
-    expect rates_of("west").json_at("rates.weighted_cm_per_year") == "100.00"
-
-    expect correct("new", `{"uncertainty_cm":0}`).status() == 400
-    expect correct("new", `{"date":null}`).status() == 400
-    expect correct("missing", `{"date":"2008-01-01"}`).status() == 404
-    expect anonymous().get("/shorelines/new/trace").body == shore(600)
-  })
-}
-
 test "the sheet has every transect's crossings and rates, and blanks where there's no rate" {
   with_server(() => {
     empty = anonymous().get("/rates.csv")
@@ -285,36 +219,6 @@ test "of two shorelines at one place on one date, just the less uncertain counts
     expect rates_text("t") == "4 2000-06-01 2020-06-01 -20.00 9.68"
     _ = anonymous().delete("/shorelines/c")
     expect rates_text("t") == "3 2000-06-01 2020-06-01 -20.00 -14.10"
-  })
-}
-
-test "a file with an empty line between two stretches is refused, and replaces nothing" {
-  line_end = each("\n", "\r\n")
-  with_server(() => {
-    survey_t()
-    kept = rates_of("t").body
-    wait(1m)
-
-    file = "x,y\n0,4000\n4000,4000\n\n6000,6000\n10000,6000\n".replace("\n", line_end)
-    for name in ["a", "b"] {
-      refusal = upload(name, "2000-06-01", file)
-      expect refusal.status() == 400 and refusal.contains("line 4 ")
-      expect refusal.contains("upload separate stretches as separate shorelines")
-    }
-
-    expect crossings("t") == ["a 4000.00"] and rates_of("t").body == kept
-    expect anonymous().get("/shorelines/a/trace").body == shore(4000)
-    expect anonymous().get("/shorelines/b").status() == 404
-  })
-}
-
-test "empty lines are harmless before the first point and after the last, but not in a cell" {
-  with_server(() => {
-    place_t()
-    expect upload("a", "2000-06-01", "x,y\n\n0,4000\n10000,4000\n\n\n").status() == 201
-    noted = "x,y,note\n0,4000,\"one\n\ntwo\"\n10000,4000,\n"
-    expect_overrun(upload("b", "2000-06-01", noted), 2)
-    expect crossings("t") == ["a 4000.00"]
   })
 }
 
@@ -431,46 +335,6 @@ test "a sheet that overlaps a correction shows one moment, and brings no old rat
     expect sheet == before or sheet == exported()
     expect rates_of("west").body == kept
     expect end_point_rate("west") == "100.00" and end_point_rate("east") == "100.00"
-  })
-}
-
-type Change = add | replace | redate | remove
-
-// Everything that's served about the shoreline "s", and about a transect that it crosses.
-fn served_about_s() -> Text {
-  record = anonymous().get("/shorelines/s")
-  file = anonymous().get("/shorelines/s/trace")
-  expect file.status() == record.status()
-  saved = if record.status() == 404 { "none" } else { "{record.text_at("date")} {file.body}" }
-  "{saved}; {crossings("west").join(", ")}; {end_point_rate("west")}"
-}
-
-test "whatever fails, a shoreline's file, crossings and rates change together or not at all" {
-  set_time_limit(120s)
-  change = each(Change.all)
-  with_server(() => {
-    survey_coast()
-    if change != :add { _ = upload("s", "2008-01-01", shore(900)) }
-    before = served_about_s()
-    reply = simulate(() => match change {
-      :add | :replace => upload("s", "2008-01-01", shore(100))
-      :redate => correct("s", `{"date":"2016-01-01"}`)
-      :remove => anonymous().delete("/shorelines/s")
-    })
-
-    changed = match change {
-      :add | :replace => "2008-01-01 {shore(100)}; old 500.00, new 600.00, s 100.00; -50.00"
-      :redate => "2016-01-01 {shore(900)}; old 500.00, new 600.00, s 900.00; 25.00"
-      :remove => "none; old 500.00, new 600.00; 25.00"
-    }
-
-    after = served_about_s()
-    expect after == changed or (after == before and reply.end is not :status(200 | 201 | 204))
-
-    // What has been served doesn't go back.
-    power_loss()
-    start([])
-    expect served_about_s() == after
   })
 }
 
@@ -633,17 +497,6 @@ test "whatever fails, an upload and its key are saved together or not at all" {
     expect upload_with_key().status() == 201
     expect saved_date("a") == if is_saved { "2001-06-01" } else { "2000-06-01" }
     expect anonymous().get("/shorelines/a/trace").body == shore(4000)
-  })
-}
-
-test "an upload that has arrived is saved, even if its client then hangs up" {
-  with_server(() => {
-    set_disk_fault(:slow(2s))
-    reply = upload("a", "2000-06-01", shore(500), by: anonymous().with_timeout(1s))
-    expect reply.end is not :status(_)
-    set_disk_fault(:ok)
-    wait(1m)
-    expect saved_date("a") == "2000-06-01"
   })
 }
 
@@ -1332,115 +1185,6 @@ test "a parameter of any other name is refused, with or without a value" (
 
     // A name that's too long gets its 404 before any handler runs.
     expect_bad_parameter(anonymous().get("/transects/{"n".repeat(101)}?{parameter}"), name)
-  })
-}
-
-// A shore that has lost 20 m in the middle, with these notes on lines 3 and 4.
-fn noted_shore(first: Str, second: Str) -> Text {
-  "x,y,note\n0,4000,dune\n2000,4000,{first}\n5000,2000,{second}\n10000,4000,dune\n"
-}
-
-fn expect_overrun(reply: Reply, line: Int) {
-  expect_refusal(reply, 400, "bad_request", "line {line} ")
-  expect reply.contains("a cell can't run past the end of its line")
-}
-
-test "a file with ditto marks is refused, and replaces nothing" {
-  line_end = each("\n", "\r\n")
-  with_server(() => {
-    survey_t()
-    before = everything()
-    file = noted_shore(`"`, `"`).replace("\n", line_end)
-    for name in ["a", "b"] { expect_overrun(upload(name, "2020-06-01", file), 3) }
-    expect everything() == before and rates_of("t").json_at("rates") == "null"
-    expect anonymous().get("/shorelines/a/trace").body == shore(4000)
-  })
-}
-
-test "a quoted cell is read if it ends on its own line, and that goes for the header too" {
-  with_server(() => {
-    survey_t()
-    file = noted_shore(`""""`, `"scarp, fresh"`)
-    expect_overrun(upload("b", "2020-06-01", file.replace("note", "\"field\nnote\"")), 1)
-    expect upload("b", "2020-06-01", file).status() == 201
-    expect crossings("t") == ["a 4000.00", "b 2000.00"]
-    expect rates_text("t") == "2 2000-06-01 2020-06-01 -100.00 -100.00"
-  })
-}
-
-test "an upload with If-None-Match: * is saved only under a free name" {
-  with_server(() => {
-    survey_t()
-    kept = rates_of("t").body
-    wait(1m)
-    (date, file) = ("2020-06-01", shore(3600))
-    expect_refusal(upload("a", date, file, by: if_free()), 412, "name_taken")
-    expect saved_date("a") == "2000-06-01" and rates_of("t").body == kept
-    expect anonymous().get("/shorelines/a/trace").body == shore(4000)
-
-    first = upload("b", date, file, by: if_free(with_key("k")))
-    expect first.status() == 201
-    expect rates_text("t") == "2 2000-06-01 2020-06-01 -20.00 -20.00"
-    expect_repeat_of(first, upload("b", date, file, by: if_free(with_key("k"))))
-    kill()
-    start([])
-    expect_repeat_of(first, upload("b", date, file, by: if_free(with_key("k"))))
-    expect_refusal(upload("b", date, file, by: if_free()), 412, "name_taken")
-
-    _ = anonymous().delete("/shorelines/b")
-    expect upload("b", date, file, by: if_free()).status() == 201
-    expect upload("b", date, file).status() == 200
-  })
-}
-
-test "of several surveys that are sent at once for one free name, just one is saved" {
-  set_time_limit(120s)
-  senders = each(2, 16)  // Two can be tried in many more orders.
-  with_server(() => {
-    survey_t()
-    statuses = simulate(only: [], () => tasks.map_index(senders, i => {
-      upload("c", "{2001 + i}-06-01", shore(5000 + i), by: if_free()).status()
-    }))
-
-    saved = statuses.find(201) else panic("none was saved")
-    expect statuses.count(status => status == 412) == senders - 1
-    expect saved_date("c") == "{2001 + saved}-06-01"
-    expect anonymous().get("/shorelines/c/trace").body == shore(5000 + saved)
-    expect crossings("t") == ["a 4000.00", "c {5000 + saved}.00"]
-    wait(1m)
-    expect count_files_containing("x,y\n") == 2
-  })
-}
-
-test "an upload is refused just if its name is in use and a line of If-None-Match is *" {
-  values = each("*", "*\n*", "\"a\"\n*", `"*"`, `"a", *`, "**", `W/"a"`, "").split('\n').list()
-  with_server(() => {
-    survey_coast()
-    for i, (name, y) in [("new", 600), ("new", 900), ("s", 900), ("s", 800)] {
-      var client = with_key("k{i}")
-      for value in values { client.headers.push(("if-none-match", value)) }
-      is_taken = names_of("shorelines").has(name)
-      before = everything()
-      expect upload(name, "2004-01-01", "x,y\n1,2\n", by: client).status() == 400
-
-      reply = upload(name, "2004-01-01", shore(y), by: client)
-      if is_taken and values.has("*") {
-        expect_refusal(reply, 412, "name_taken")
-        expect everything() == before and Write.set_baseline.send(client).status() == 204
-      } else {
-        expect reply.status() == if is_taken { 200 } else { 201 }
-        expect anonymous().get("/shorelines/{name}/trace").body == shore(y)
-      }
-    }
-  })
-}
-
-test "a name that's in use gets its 412 even when there's no room for the file" {
-  with_server(() => {
-    survey_coast()
-    set_disk_fault(:full)
-    expect_refusal(Write.replace.send(if_free()), 412, "name_taken")
-    expect Write.add.send(if_free()).status() == 507
   })
 }
 

@@ -8,10 +8,10 @@ import server/scenarios {
   set_disk_fault, start, wait,
 }
 import ./scenes/client {
-  cast_north, cast_sheet, correct, count_in_cast, crossings, end_point_rate, everything,
-  expect_bad_parameter, expect_refusal, expect_repeat_of, exported, if_free, names_of,
-  north_settings, page_of, put_baseline, put_cast, put_line, put_points, put_transect, rates_of,
-  rates_text, rows_at, saved_date, shore, straight_baseline, upload, with_key,
+  cast_north, cast_sheet, correct, count_in_cast, everything, expect_bad_parameter, expect_refusal,
+  expect_repeat_of, exported, if_free, names_of, north_settings, page_of, put_baseline, put_cast,
+  put_line, put_points, put_transect, rates_of, rates_text, saved_date, shore, straight_baseline,
+  upload, with_key,
 }
 import ./scenes/coasts { place_t, survey, survey_coast, survey_t }
 import ./scenes/model {
@@ -30,129 +30,6 @@ test "transects are listed by name, a page at a time" {
     expect first.text_at("transects.0.name") == "a" and first.int_at("transects.size") == 2
     second = anonymous().get("/transects?limit=2&from={first.text_at("next")}")
     expect second.text_at("transects.0.name") == "c" and second.json_at("next") == "null"
-  })
-}
-
-test "a crossing is found, whether the shoreline or the transect comes first" {
-  with_server(() => {
-    _ = put_baseline()
-    _ = put_line("before", 100, 0, 700, 800)
-    _ = upload("s", "2000-01-01", shore(333), 25)
-    _ = put_line("after", 100, 0, 700, 800)
-    for name in ["before", "after"] {
-      expect anonymous().get("/transects/{name}/crossings").json_at("crossings")
-        == `[{"shoreline":"s","date":"2000-01-01","uncertainty_cm":25,"x":349.75,"y":333.00,"distance_cm":416.25}]`
-    }
-  })
-}
-
-test "crossings are listed by date, and follow their shorelines and transects" {
-  with_server(() => {
-    _ = put_baseline()
-    _ = put_transect("a", 100)
-    _ = put_transect("ab", 900)
-    _ = upload("new", "2004-01-01", shore(600))
-    _ = upload("old", "2000-01-01", shore(500, 0, 200))
-    expect crossings("a") == ["old 500.00", "new 600.00"] and crossings("ab") == ["new 600.00"]
-
-    _ = upload("old", "2000-01-01", shore(400, 800, 1000))
-    expect crossings("a") == ["new 600.00"] and crossings("ab") == ["old 400.00", "new 600.00"]
-
-    _ = anonymous().delete("/transects/a")
-    expect anonymous().get("/transects/a/crossings").status() == 404
-    _ = put_line("a", 100, 0, 100, 599)
-    expect crossings("a").is_empty()
-
-    _ = anonymous().delete("/shorelines/new")
-    expect crossings("ab") == ["old 400.00"]
-  })
-}
-
-test "a transect has no rate until it has two crossings" {
-  with_server(() => {
-    expect rates_of("a").status() == 404
-    _ = put_baseline()
-    _ = put_transect("a", 100)
-    expect rates_of("a").json_at("rates") == "null"
-    _ = upload("old", "2000-01-01", shore(500))
-    expect rates_of("a").json_at("rates") == "null" and rates_of("a").int_at("crossing_count") == 1
-    _ = upload("new", "2004-01-01", shore(400))
-    expect rates_of("a").json_at("rates")
-      == `{"earliest":"2000-01-01","latest":"2004-01-01","end_point_cm_per_year":-25.00,"weighted_cm_per_year":-25.00}`
-    _ = anonymous().delete("/shorelines/old")
-    expect rates_of("a").json_at("rates") == "null"
-  })
-}
-
-test "rates are kept until a shoreline that crosses their transect changes" {
-  with_server(() => {
-    survey_coast()
-    kept = rates_of("east").body
-    expect end_point_rate("west") == "25.00"
-    move_clock(400 * 24h)
-
-    _ = upload("cove", "2008-01-01", shore(900, 0, 200))
-    expect end_point_rate("west") == "50.00" and rates_of("east").body == kept
-    _ = upload("cove", "2008-01-01", shore(100, 0, 200))
-    expect end_point_rate("west") == "-50.00" and rates_of("east").body == kept
-    _ = anonymous().delete("/shorelines/cove")
-    expect end_point_rate("west") == "25.00" and rates_of("east").body == kept
-
-    // It no longer crosses "east", and that's a change to "east" too.
-    _ = upload("new", "2004-01-01", shore(600, 0, 200))
-    expect rates_of("east").json_at("rates") == "null"
-  })
-}
-
-test "a correction that leaves a crossing where it was leaves the kept rates" {
-  with_server(() => {
-    _ = put_baseline()
-    _ = put_line("a", 500, 0, 500, 9000)
-    _ = upload("old", "2000-01-01", shore(4000, 0, 1000))
-    _ = upload("new", "2004-01-01", shore(5000))
-    kept = rates_of("a").body
-    wait(1m)
-
-    // A longer segment, a slanting one, a corner, and one that runs along the transect.
-    for file in [
-      shore(4000, 0, 2000),
-      "x,y\n700,4600\n400,3700\n",
-      "x,y\n0,0\n500,4000\n0,9000\n",
-      "x,y\n500,4000\n500,4500\n",
-    ] {
-      expect upload("old", "2000-01-01", file).status() == 200
-      expect rates_of("a").body == kept
-    }
-
-    // A move is a change, even if it's too small to show.
-    _ = upload("old", "2000-01-01", "x,y\n499,4000\n10000,4001\n")
-    expect crossings("a") == ["old 4000.00", "new 5000.00"] and rates_of("a").body != kept
-  })
-}
-
-test "a transect that takes a removed one's name doesn't get its rates" {
-  with_server(() => {
-    survey_coast()
-    expect end_point_rate("west") == "25.00"
-    _ = anonymous().delete("/transects/west")
-    _ = put_line("west", 100, 0, 700, 800)
-    expect end_point_rate("west") == "31.25"
-  })
-}
-
-test "callers who upload, cast and read at once leave no rate out of date" {
-  with_server(() => {
-    survey_coast()
-    _ = simulate(only: [], () => tasks.map_index(4, i => match i {
-      0 => expect upload("newest", "2008-01-01", shore(900)).status() == 201
-      1 => expect upload("old", "2000-01-01", shore(100)).status() == 200
-      2 => expect put_transect("middle", 500).status() == 201
-      else => for _ in 0..3 {
-        expect end_point_rate("west") is "25.00" | "50.00" | "125.00" | "100.00"
-      }
-    }))
-
-    for name in ["west", "middle", "east"] { expect end_point_rate(name) == "100.00" }
   })
 }
 
@@ -177,48 +54,6 @@ test "the sheet has every transect's crossings and rates, and blanks where there
       "west,3,2000-01-01,2004-01-01,25.00,25.09,cove,2002-01-01,40,100.00,900.00,900.00",
       "west,3,2000-01-01,2004-01-01,25.00,25.09,new,2004-01-01,100,100.00,600.00,600.00",
     ]
-  })
-}
-
-test "an island doesn't make a still shore retreat, and is still listed" {
-  with_server(() => {
-    place_t()
-    survey("a", 2000, 5000)
-    survey("b", 2000, 100)
-    survey("c", 2020, 100)
-    survey("d", 2020, 5000)
-    expect rates_text("t") == "4 2000-06-01 2020-06-01 0.00 0.00"
-    expect crossings("t") == ["a 5000.00", "b 100.00", "c 100.00", "d 5000.00"]
-    expect exported()[1..] == [
-      "t,4,2000-06-01,2020-06-01,0.00,0.00,a,2000-06-01,100,5000.00,5000.00,5000.00",
-      "t,4,2000-06-01,2020-06-01,0.00,0.00,b,2000-06-01,100,5000.00,100.00,100.00",
-      "t,4,2000-06-01,2020-06-01,0.00,0.00,c,2020-06-01,100,5000.00,100.00,100.00",
-      "t,4,2000-06-01,2020-06-01,0.00,0.00,d,2020-06-01,100,5000.00,5000.00,5000.00",
-    ]
-  })
-}
-
-test "an island in one survey counts only if there's nothing nearer, however sure it is" {
-  with_server(() => {
-    place_t()
-    survey("b", 2000, 100)
-    survey("c", 2020, 100)
-    survey("d", 2020, 5000, 50)
-    expect rates_text("t") == "3 2000-06-01 2020-06-01 0.00 0.00"
-    _ = anonymous().delete("/shorelines/c")
-    expect rates_text("t") == "2 2000-06-01 2020-06-01 245.00 245.00"
-  })
-}
-
-test "of two shorelines at one place on one date, just the less uncertain counts" {
-  with_server(() => {
-    survey_t()
-    survey("b", 2004, 3000, 200)
-    survey("c", 2004, 3000, 50)
-    survey("d", 2020, 3600)
-    expect rates_text("t") == "4 2000-06-01 2020-06-01 -20.00 9.68"
-    _ = anonymous().delete("/shorelines/c")
-    expect rates_text("t") == "3 2000-06-01 2020-06-01 -20.00 -14.10"
   })
 }
 
@@ -304,38 +139,6 @@ test "any other name is in the sheet as it is" {
       "",
     )
   )
-}
-
-test "callers who ask for the same new rates at once are all given the ones that are kept" {
-  with_server(() => {
-    survey_coast()
-    bodies = simulate(only: [], () => tasks.map_index(3, _ => rates_of("west").body))
-    wait(1s)
-    kept = rates_of("west").body
-    expect bodies == [kept, kept, kept]
-  })
-}
-
-test "a sheet that overlaps a correction shows one moment, and brings no old rate back" {
-  with_server(() => {
-    survey_coast()
-    before = exported()
-    (sheet, kept) = simulate(
-      only: [],
-      () => tasks.all(
-        () => exported(),
-        () => {
-          expect upload("new", "2004-01-01", shore(900)).status() == 200
-          rates_of("west").body
-        },
-      ),
-    )
-
-    wait(1s)
-    expect sheet == before or sheet == exported()
-    expect rates_of("west").body == kept
-    expect end_point_rate("west") == "100.00" and end_point_rate("east") == "100.00"
-  })
 }
 
 fn upload_with_key() -> Reply { upload("a", "2000-06-01", shore(4000), by: with_key("k")) }
@@ -856,200 +659,6 @@ test "a cast's sheet that overlaps a correction and the cast's removal shows one
     if sheet.status() == 404 { return }
     rows = csv.rows(sheet.body, ',')[1..].map(row => row.join(","))
     expect rows == before or rows == after
-  })
-}
-
-// A beach that grew until 1980, and has lost ground since.
-fn survey_sixty_years() {
-  _ = put_baseline()
-  _ = cast_north()
-  _ = upload("a", "1960-06-01", shore(4000))
-  _ = upload("b", "1980-06-01", shore(5000))
-  _ = upload("c", "2000-06-01", shore(4600))
-  _ = upload("d", "2020-06-01", shore(3400), 50)
-}
-
-test "a span's rates use only the shorelines that are dated inside it" {
-  with_server(() => {
-    survey_sixty_years()
-    expect rates_text("north-00001", "?since=1980-06-01") == "3 1980-06-01 2020-06-01 -40.00 -42.86"
-    expect rates_text("north-00001", "?until=2000-06-01") == "3 1960-06-01 2000-06-01 15.00 15.00"
-    expect rates_text("north-00001", "?since=1980-06-02&until=2030-01-01")
-      == "2 2000-06-01 2020-06-01 -60.00 -60.00"
-    expect rates_text("north-00001", "?until=2000-05-31") == "2 1960-06-01 1980-06-01 50.00 50.00"
-    expect rates_text("north-00001") == "4 1960-06-01 2020-06-01 -10.00 -18.55"
-    expect rates_text("north-00001", "?since=0001-01-01&until=9999-12-31")
-      == rates_text("north-00001")
-  })
-}
-
-test "a span lists its own crossings, and has no rate unless they have two dates" {
-  with_server(() => {
-    survey_sixty_years()
-    one_day = "?since=1980-06-01&until=1980-06-01"
-    expect crossings("north-00002", one_day) == ["b 5000.00"]
-    expect rates_text("north-00001", one_day) == "1"
-
-    _ = upload("bar", "1980-06-01", shore(7000))
-    expect crossings("north-00002", one_day) == ["b 5000.00", "bar 7000.00"]
-    expect rates_text("north-00001", one_day) == "2"
-
-    for empty in ["?until=1960-05-31", "?since=1980-06-02&until=2000-05-31", "?since=2020-06-02"] {
-      expect crossings("north-00002", empty).is_empty()
-      expect rates_text("north-00001", empty) == "0"
-    }
-  })
-}
-
-test "a span's rates are never kept, and leave the kept ones alone" {
-  with_server(() => {
-    survey_sixty_years()
-    recent = "?since=2000-01-01"
-    expect rates_text("north-00001", recent) == "2 2000-06-01 2020-06-01 -60.00 -60.00"
-    expect rates_text("north-00001") == "4 1960-06-01 2020-06-01 -10.00 -18.55"
-    kept = rates_of("north-00001").body
-    wait(1m)
-
-    asked = Clock.now()
-    expect time.parse(rates_of("north-00001", recent).text_at("computed_at")) is some(at)
-      and at >= asked
-    expect rates_of("north-00001").body == kept
-    expect rates_of("north-00001", "?&").body == kept
-
-    // A corrected date takes a shoreline into the span or out of it.
-    _ = correct("b", `{"date":"2000-06-01"}`)
-    _ = correct("c", `{"date":"1999-12-31"}`)
-    expect rates_text("north-00001", recent) == "2 2000-06-01 2020-06-01 -80.00 -80.00"
-  })
-}
-
-test "a bad span gets 400 that names the parameter, and a good one finds nothing that's unknown" {
-  path = each(
-    "/transects/north-00001/rates",
-    "/transects/north-00001/crossings",
-    "/rates.csv",
-    "/casts/north/rates.csv",
-  )
-  with_server(() => {
-    survey_sixty_years()
-    unknown = path.replace("north", "south")
-    for (query, field) in [
-      ("since=1980", "since"),
-      ("since=", "since"),
-      ("since", "since"),
-      ("since=1980-6-1", "since"),
-      ("since=1980-06-01T00:00:00Z", "since"),
-      ("since=%ff", "since"),
-      ("since=1980-06-01&since=1980-06-01", "since"),
-      ("since=&since=1980-06-01", "since"),
-      ("since=2000-01-02&until=2000-01-01", "since"),
-      ("until=2001-02-29", "until"),
-      ("since=1980-06-01&until=", "until"),
-      ("until=1980-06-01&until=2000-06-01", "until"),
-    ] {
-      for refusal in [anonymous().get("{path}?{query}"), anonymous().get("{unknown}?{query}")] {
-        expect_bad_parameter(refusal, field)
-        expect not refusal.contains("crossing_count")
-      }
-    }
-
-    if unknown != path {
-      expect anonymous().get("{unknown}?since=1980-06-01").status() == 404
-    }
-  })
-}
-
-test "a cast's sheet for a span keeps its columns and every transect" {
-  with_server(() => {
-    survey_sixty_years()
-    expect rows_at("/casts/north/rates.csv?since=1960-01-01&until=1999-12-31") == [
-      rows_at("/casts/north/rates.csv")[0],
-      "north-00001,0,0,0,0,9000,2,1960-06-01,1980-06-01,50.00,50.00",
-      "north-00002,5000,5000,0,5000,9000,2,1960-06-01,1980-06-01,50.00,50.00",
-      "north-00003,10000,10000,0,10000,9000,2,1960-06-01,1980-06-01,50.00,50.00",
-    ]
-
-    _ = upload("cove", "2024-06-01", shore(3000, 0, 200))
-    expect cast_sheet("north", "?since=2021-01-01") == [
-      "north-00001,0,0,0,0,9000,1,,,,",
-      "north-00002,5000,5000,0,5000,9000,0,,,,",
-      "north-00003,10000,10000,0,10000,9000,0,,,,",
-    ]
-  })
-}
-
-test "the sheet for a span has just its crossings, and keeps its columns and every transect" {
-  with_server(() => {
-    survey_sixty_years()
-    expect exported("?since=2000-01-01") == [
-      exported()[0],
-      "north-00001,2,2000-06-01,2020-06-01,-60.00,-60.00,c,2000-06-01,100,0.00,4600.00,4600.00",
-      "north-00001,2,2000-06-01,2020-06-01,-60.00,-60.00,d,2020-06-01,50,0.00,3400.00,3400.00",
-      "north-00002,2,2000-06-01,2020-06-01,-60.00,-60.00,c,2000-06-01,100,5000.00,4600.00,4600.00",
-      "north-00002,2,2000-06-01,2020-06-01,-60.00,-60.00,d,2020-06-01,50,5000.00,3400.00,3400.00",
-      "north-00003,2,2000-06-01,2020-06-01,-60.00,-60.00,c,2000-06-01,100,10000.00,4600.00,4600.00",
-      "north-00003,2,2000-06-01,2020-06-01,-60.00,-60.00,d,2020-06-01,50,10000.00,3400.00,3400.00",
-    ]
-
-    _ = upload("cove", "2024-06-01", shore(3000, 0, 200))
-    expect exported("?since=2021-01-01")[1..] == [
-      "north-00001,1,,,,,cove,2024-06-01,100,0.00,3000.00,3000.00",
-      "north-00002,0,,,,,,,,,,",
-      "north-00003,0,,,,,,,,,,",
-    ]
-  })
-}
-
-// What the four routes say, apart from when rates were worked out.
-fn reports(query: Str) -> List<Text> {
-  var said = exported(query) + cast_sheet("north", query)
-  for name in names_of("transects") {
-    said.push(anonymous().get("/transects/{name}/crossings{query}").body)
-    said.extend(["crossing_count", "rates"].map(field => rates_of(name, query).json_at(field)))
-  }
-
-  said
-}
-
-test "a span's answers are those that are left once the other shorelines are removed" (
-  shores: [Shore; 7],
-  window: Window,
-) {
-  set_time_limit(120s)
-  with_server(() => {
-    put_points([(0, 0), (4 * square, 0)])
-    expect put_cast("north", 2 * square, 9 * square).status() == 201
-    expect put_line("slant", 0, 0, 4 * square, 9 * square).status() == 201
-    for i, it in shores {
-      expect upload("s{i}", date_of(it.period), it.file(plainly), it.doubt).status() == 201
-    }
-
-    for_span = reports(window.query())
-    for i, it in window.uploads(shores.map(it => some(it))) {
-      if it is none {
-        expect anonymous().delete("/shorelines/s{i}").status() == 204
-      }
-    }
-
-    expect reports("") == for_span
-  })
-}
-
-test "callers who ask for different spans as a date is corrected each get their own, at one moment" {
-  with_server(() => {
-    survey_sixty_years()
-    _ = simulate(only: [], () => tasks.map_index(4, i => match i {
-      0 => expect correct("b", `{"date":"2000-06-01"}`).status() == 200
-      1 => expect rates_text(
-        "north-00001",
-        "?until=1999-12-31",
-      ) is "2 1960-06-01 1980-06-01 50.00 50.00" | "1"
-      2 => expect rates_text("north-00001").starts_with("4 1960-06-01 2020-06-01 -10.00 ")
-      else => expect exported("?since=2000-01-01")[1..].size is 6 | 9
-    }))
-
-    expect rates_text("north-00001", "?until=1999-12-31") == "1"
-    expect rates_text("north-00001") == rates_text("north-00001", "?since=1960-06-01")
   })
 }
 

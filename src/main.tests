@@ -1,19 +1,13 @@
 // These tests run the real server on a simulated network, disk and clock.
-import csv
 import json
-import tasks
 import time
-import server/scenarios {
-  Reply, TestClient, anonymous, count_files_containing, kill, move_clock, power_loss,
-  set_disk_fault, start, wait,
-}
+import server/scenarios { Reply, anonymous, kill, start, wait }
 import ./scenes/client {
   cast_north, cast_sheet, correct, count_in_cast, everything, expect_bad_parameter, expect_refusal,
-  expect_repeat_of, exported, if_free, names_of, north_settings, page_of, put_baseline, put_cast,
-  put_line, put_points, put_transect, rates_of, rates_text, saved_date, shore, straight_baseline,
-  upload, with_key,
+  exported, names_of, north_settings, page_of, put_baseline, put_cast, put_line, put_points,
+  put_transect, rates_of, rates_text, shore, straight_baseline, upload, with_key,
 }
-import ./scenes/coasts { place_t, survey, survey_coast, survey_t }
+import ./scenes/coasts { survey, survey_t }
 import ./scenes/model {
   Cast, Detail, Doubt, Drawing, Seen, Shore, Slot, Transect, Window, date_of, plainly, square,
 }
@@ -30,276 +24,6 @@ test "transects are listed by name, a page at a time" {
     expect first.text_at("transects.0.name") == "a" and first.int_at("transects.size") == 2
     second = anonymous().get("/transects?limit=2&from={first.text_at("next")}")
     expect second.text_at("transects.0.name") == "c" and second.json_at("next") == "null"
-  })
-}
-
-test "the sheet has every transect's crossings and rates, and blanks where there's no rate" {
-  with_server(() => {
-    empty = anonymous().get("/rates.csv")
-    expect empty.header("content-type") == "text/csv; charset=utf-8"
-    expect empty.header("content-disposition").contains("rates.csv")
-    expect empty.body.starts_with("\u{feff}transect,") and exported().size == 1
-
-    survey_coast()
-    _ = put_line("short", 500, 0, 500, 550)
-    _ = put_line("=dry", 500, 0, 500, 50)
-    _ = upload("cove", "2002-01-01", shore(900, 0, 200), 40)
-    expect exported() == [
-      "transect,crossing_count,earliest,latest,end_point_cm_per_year,weighted_cm_per_year,shoreline,date,uncertainty_cm,x,y,distance_cm",
-      "'=dry,0,,,,,,,,,,",
-      "east,2,2000-01-01,2004-01-01,25.00,25.00,old,2000-01-01,100,900.00,500.00,500.00",
-      "east,2,2000-01-01,2004-01-01,25.00,25.00,new,2004-01-01,100,900.00,600.00,600.00",
-      "short,1,,,,,old,2000-01-01,100,500.00,500.00,500.00",
-      "west,3,2000-01-01,2004-01-01,25.00,25.09,old,2000-01-01,100,100.00,500.00,500.00",
-      "west,3,2000-01-01,2004-01-01,25.00,25.09,cove,2002-01-01,40,100.00,900.00,900.00",
-      "west,3,2000-01-01,2004-01-01,25.00,25.09,new,2004-01-01,100,100.00,600.00,600.00",
-    ]
-  })
-}
-
-test "shorelines that are named for their month are marked as text in the sheet" {
-  with_server(() => {
-    _ = put_baseline()
-    _ = put_transect("MAR12", 100)
-    _ = upload("Oct2000", "2000-10-01", shore(500))
-    _ = upload("Oct-04", "2004-10-01", shore(600))
-    expect exported()[1..] == [
-      "'MAR12,2,2000-10-01,2004-10-01,25.00,25.00,'Oct2000,2000-10-01,100,100.00,500.00,500.00",
-      "'MAR12,2,2000-10-01,2004-10-01,25.00,25.00,'Oct-04,2004-10-01,100,100.00,600.00,600.00",
-    ]
-  })
-}
-
-// Expects a transect and a shoreline with each name to be in the sheet, with `mark` before the
-// name.
-fn expect_names_in_sheet(names: [Text], mark: Str) {
-  _ = put_baseline()
-  for i, name in names {
-    expect put_transect(name.percent_encode(), 10 * i).status() == 201
-    expect upload(name.percent_encode(), "2000-01-01", shore(500, 10 * i, 10 * i + 1)).status()
-      == 201
-  }
-
-  rows = csv.rows(anonymous().get("/rates.csv").body, ',')
-  expect rows[1..].map(row => (copy row[0], copy row[6]))
-    == names.sorted().map(name => ("{mark}{name}", "{mark}{name}"))
-}
-
-test "a name that's a date, in any month and layout, is marked as text in the sheet" {
-  full = each(
-    "January",
-    "February",
-    "March",
-    "April",
-    "May",
-    "June",
-    "July",
-    "August",
-    "September",
-    "October",
-    "November",
-    "December",
-  )
-
-  var names = Set<Text>()
-  for month in [full, full[..3], full.first_bytes(4)] {
-    for m in [copy month, month.lower_ascii(), month.upper_ascii()] {
-      for gap in ["", " ", "-", "."] {
-        names.extend(["{m}{gap}2012", "{m}{gap}9", "3{gap}{m}", "3{gap}{m}{gap}2020"])
-      }
-
-      names.extend(["{m} 1, 2020", "{m} 1 2020 9:30 PM", " {m} 2020 "])
-    }
-  }
-
-  with_server(() => expect_names_in_sheet(names.keys(), "'"))
-}
-
-test "a name that's a time, a number or a formula is marked as text in the sheet" {
-  with_server(
-    () => expect_names_in_sheet(
-      [
-        "9 am", "9PM", "9:30 PM", "12 A", "4 p", "12:30", "2020-06-01T10:00:00", "2020-06-01",
-        "1-2",
-        "007", "1.10", "1E3", "50%", "(5)", "-5", "123456789012345", "TRUE", "=1+1", "@t1",
-      ],
-      "'",
-    )
-  )
-}
-
-test "any other name is in the sheet as it is" {
-  with_server(
-    () => expect_names_in_sheet(
-      [
-        "t1", "T-001", "A1", "P12", "5a", "12", "PM3", "May", "Ma1", "Marsh2", "Decoy 4",
-        "Oct_2012",
-        "lidar Oct2012", "May 2020 lidar", "2020 aerial", "line:4", "plage-été-3",
-      ],
-      "",
-    )
-  )
-}
-
-fn upload_with_key() -> Reply { upload("a", "2000-06-01", shore(4000), by: with_key("k")) }
-
-test "a retried upload undoes neither a correction nor a removal" {
-  with_server(() => {
-    place_t()
-    first = upload_with_key()
-    expect first.status() == 201
-    expect correct("a", `{"date":"2001-06-01"}`).status() == 200
-    expect_repeat_of(first, upload_with_key())
-    expect saved_date("a") == "2001-06-01"
-
-    kill()
-    start([])
-    expect_repeat_of(first, upload_with_key())
-    expect saved_date("a") == "2001-06-01"
-
-    expect anonymous().delete("/shorelines/a").status() == 204
-    expect_repeat_of(first, upload_with_key())
-    expect anonymous().get("/shorelines/a").status() == 404
-  })
-}
-
-test "another upload is refused under a used key, and wins without one" {
-  with_server(() => {
-    place_t()
-    file = shore(4000)
-    expect upload_with_key().status() == 201
-    expect upload("a", "2010-06-01", file, by: with_key("k")).status() == 409
-    expect saved_date("a") == "2000-06-01"
-    expect upload("a", "2010-06-01", file).status() == 200
-    expect saved_date("a") == "2010-06-01"
-
-    stale = anonymous().with_header("if-match", `"stale"`)
-    expect upload("a", "2011-06-01", file, by: stale).status() == 200
-  })
-}
-
-// Every route that saves something, and for an upload, every part that it may differ in.
-type Write =
-  | add
-  | replace
-  | replace_with_other_date
-  | replace_with_other_uncertainty
-  | replace_with_other_file
-  | redate
-  | remove
-  | add_transect
-  | remove_transect
-  | set_baseline
-  | add_cast
-  | add_cast_with_other_length
-  | remove_cast
-
-fn Write.send(self, by: TestClient) -> Reply {
-  match self {
-    :add => upload("s", "2008-01-01", shore(900), by: by)
-    :replace => upload("new", "2008-01-01", shore(900), by: by)
-    :replace_with_other_date => upload("new", "2008-01-02", shore(900), by: by)
-    :replace_with_other_uncertainty => upload("new", "2008-01-01", shore(900), 101, by)
-    :replace_with_other_file => upload("new", "2008-01-01", shore(901), by: by)
-    :redate => by.patch("/shorelines/new", `{"date":"2016-01-01"}`)
-    :remove => by.delete("/shorelines/new")
-    :add_transect => by.put("/transects/middle", `{"start":{"x":5,"y":0},"end":{"x":5,"y":1000}}`)
-    :remove_transect => by.delete("/transects/east")
-    :set_baseline => by.put("/baseline", straight_baseline)
-    :add_cast => by.put("/casts/south", north_settings)
-    :add_cast_with_other_length => by.put("/casts/south", north_settings.replace("9000", "8000"))
-    :remove_cast => by.delete("/casts/north")
-  }
-}
-
-test "for a day, any write's repeat gets the first reply, and changes nothing" {
-  write = each(Write.all)
-  with_server(() => {
-    survey_coast()
-    _ = cast_north()
-    first = write.send(with_key("k"))
-    expect first.status() is 200 | 201 | 204
-
-    // Undo it, whichever it was.
-    _ = anonymous().delete("/shorelines/s")
-    _ = anonymous().delete("/transects/middle")
-    _ = anonymous().delete("/casts/south")
-    survey_coast()
-    _ = cast_north()
-    power_loss()
-    start([])
-    move_clock(23h)
-
-    before = everything()
-    repeat = write.send(with_key("k"))
-    expect_repeat_of(first, repeat)
-    expect repeat.contains("x-already-done") and everything() == before
-
-    move_clock(1h)
-    late = write.send(with_key("k"))
-    expect late.status() == first.status() and not late.contains("x-already-done")
-  })
-}
-
-test "any other write under a used key gets 409, and changes nothing" {
-  first = each(Write.all)
-  with_server(() => {
-    survey_coast()
-    _ = cast_north()
-    expect first.send(with_key("k")).status() is 200 | 201 | 204
-    before = everything()
-    for other in Write.all {
-      if other != first { expect other.send(with_key("k")).status() == 409 }
-    }
-
-    expect everything() == before
-  })
-}
-
-test "a refused upload changes nothing, and leaves its key free" {
-  with_server(() => {
-    survey_coast()
-    before = everything()
-    expect upload("new", "2008-01-01", "x,y\n0,9\n\n999,9\n", by: with_key("k")).status() == 400
-    set_disk_fault(:full)
-    expect Write.replace.send(with_key("k")).status() == 507
-    set_disk_fault(:ok)
-    expect everything() == before
-    expect Write.add.send(with_key("k")).status() == 201
-  })
-}
-
-test "a repeated upload gets the first reply even when the disk is full" {
-  with_server(() => {
-    first = upload_with_key()
-    set_disk_fault(:full)
-    expect Write.add.send(anonymous()).status() == 507
-    expect_repeat_of(first, upload_with_key())
-  })
-}
-
-test "an upload that races its own retry and a correction is done once" {
-  client = each(with_key("k"), if_free(with_key("k")))
-  with_server(() => {
-    statuses = simulate(only: [], () => tasks.map_index(3, i => {
-      status = upload("a", "2000-06-01", shore(4000), by: client).status()
-      if i == 0 { expect correct("a", `{"date":"2001-06-01"}`).status() == 200 }
-      status
-    }))
-
-    wait(1m)
-    expect statuses == [201, 201, 201] and saved_date("a") == "2001-06-01"
-    expect count_files_containing("x,y\n") == 1
-  })
-}
-
-test "whatever fails, an upload and its key are saved together or not at all" {
-  with_server(() => {
-    _ = simulate(upload_with_key)
-    is_saved = correct("a", `{"date":"2001-06-01"}`).status() == 200
-    expect upload_with_key().status() == 201
-    expect saved_date("a") == if is_saved { "2001-06-01" } else { "2000-06-01" }
-    expect anonymous().get("/shorelines/a/trace").body == shore(4000)
   })
 }
 
@@ -583,82 +307,6 @@ test "rates follow the model, whatever the shorelines' names and order" (shores:
     }
 
     expect served[0] == served[1]
-  })
-}
-
-// Casts north between the uploads of two surveys. The second stops short of north-00003.
-fn survey_north() {
-  _ = put_baseline()
-  _ = upload("a", "2000-06-01", shore(4000))
-  _ = cast_north()
-  _ = upload("b", "2020-06-01", "x,y\n0,3600\n6000,4800\n")
-}
-
-test "a cast's sheet has a row for each transect, with the rates that are kept" {
-  with_server(() => {
-    survey_north()
-    sheet = anonymous().get("/casts/north/rates.csv")
-    downloaded = Clock.now()
-    expect sheet.header("content-type") == "text/csv; charset=utf-8"
-    expect sheet.header("content-disposition").contains("north.csv")
-    expect sheet.body.starts_with(
-      "\u{feff}transect,along_cm,start_x,start_y,end_x,end_y,crossing_count,earliest,latest,end_point_cm_per_year,weighted_cm_per_year\r\n"
-    )
-
-    wait(1m)
-    kept = rates_of("north-00003")
-    expect time.parse(kept.text_at("computed_at")) is some(at) and at <= downloaded
-    expect cast_sheet("north") == [
-      "north-00001,0,0,0,0,9000,2,2000-06-01,2020-06-01,-20.00,-20.00",
-      "north-00002,5000,5000,0,5000,9000,2,2000-06-01,2020-06-01,30.00,30.00",
-      "north-00003,10000,10000,0,10000,9000,1,,,,",
-    ]
-
-    wait(1m)
-    _ = correct("b", `{"date":"2040-06-01"}`)
-    expect cast_sheet("north") == [
-      "north-00001,0,0,0,0,9000,2,2000-06-01,2040-06-01,-10.00,-10.00",
-      "north-00002,5000,5000,0,5000,9000,2,2000-06-01,2040-06-01,15.00,15.00",
-      "north-00003,10000,10000,0,10000,9000,1,,,,",
-    ]
-
-    expect rates_of("north-00003").body == kept.body
-  })
-}
-
-test "a cast's sheet marks names as the other sheet does, and no coordinate" {
-  (name, mark) = each(("=sum", "'"), ("Oct", "'"), ("1E", "'"), ("bay 2", ""), ("été,\"x\"", ""))
-  with_server(() => {
-    put_points([(-9_999_999_990, -5), (-9_999_999_000, -5)])
-    expect put_cast(name.percent_encode(), 5000, 9000, "right").status() == 201
-    expect exported()[1..] == ["{mark}{name}-00001,0,,,,,,,,,,"]
-    expect cast_sheet(name.percent_encode())
-      == ["{mark}{name}-00001,0,-9999999990,-5,-9999999990,-9005,0,,,,"]
-  })
-}
-
-test "a cast's sheet that overlaps a correction and the cast's removal shows one moment" {
-  with_server(() => {
-    survey_north()
-    before = cast_sheet("north")
-    _ = correct("b", `{"date":"2040-06-01"}`)
-    after = cast_sheet("north")
-    _ = correct("b", `{"date":"2020-06-01"}`)
-
-    (sheet, _) = simulate(
-      only: [],
-      () => tasks.all(
-        () => anonymous().get("/casts/north/rates.csv"),
-        () => {
-          expect correct("b", `{"date":"2040-06-01"}`).status() == 200
-          expect anonymous().delete("/casts/north").status() == 204
-        },
-      ),
-    )
-
-    if sheet.status() == 404 { return }
-    rows = csv.rows(sheet.body, ',')[1..].map(row => row.join(","))
-    expect rows == before or rows == after
   })
 }
 

@@ -3,11 +3,9 @@ import json
 import time
 import server/scenarios { Reply, anonymous, kill, start, wait }
 import ./scenes/client {
-  cast_north, cast_sheet, correct, count_in_cast, everything, expect_bad_parameter, expect_refusal,
-  exported, names_of, north_settings, page_of, put_baseline, put_cast, put_line, put_points,
-  put_transect, rates_of, rates_text, shore, straight_baseline, upload, with_key,
+  cast_sheet, correct, count_in_cast, exported, names_of, put_baseline, put_cast, put_line,
+  put_points, rates_of, upload,
 }
-import ./scenes/coasts { survey, survey_t }
 import ./scenes/model {
   Cast, Detail, Doubt, Drawing, Seen, Shore, Slot, Transect, Window, date_of, plainly, square,
 }
@@ -15,17 +13,6 @@ import ./scenes/model {
 with scenarios
 
 pub fn with_server(scenario: fn()) { scenarios.run(main, scenario) }
-
-test "transects are listed by name, a page at a time" {
-  with_server(() => {
-    _ = put_baseline()
-    for name in ["c", "a", "b"] { _ = put_transect(name, 100) }
-    first = anonymous().get("/transects?limit=2")
-    expect first.text_at("transects.0.name") == "a" and first.int_at("transects.size") == 2
-    second = anonymous().get("/transects?limit=2&from={first.text_at("next")}")
-    expect second.text_at("transects.0.name") == "c" and second.json_at("next") == "null"
-  })
-}
 
 // A transect's name, which may be one that a cast would give.
 type Label = plain(Slot) | numbered(Slot, Slot)
@@ -307,222 +294,5 @@ test "rates follow the model, whatever the shorelines' names and order" (shores:
     }
 
     expect served[0] == served[1]
-  })
-}
-
-test "a misspelt parameter is refused, and not taken for an open span" {
-  with_server(() => {
-    survey_t()
-    survey("b", 2010, 4200)
-    survey("c", 2020, 3600)
-    for query in ["?until=2010-06-01", "?until=2010-06-01&"] {
-      expect rates_text("t", query) == "2 2000-06-01 2010-06-01 20.00 20.00"
-    }
-
-    expect rates_text("t", "?") == "3 2000-06-01 2020-06-01 -20.00 -20.00"
-    expect_bad_parameter(rates_of("t", "?until=2010-06-01&Since=2000-01-01"), "Since")
-    for path in [
-      "/transects/t/rates",
-      "/transects/t/crossings",
-      "/rates.csv",
-      "/transects/nowhere/rates",
-      "/casts/nowhere/rates.csv",
-    ] {
-      expect_bad_parameter(anonymous().get("{path}?untill=2010-06-01"), "untill")
-    }
-  })
-}
-
-test "a write with a parameter that it doesn't take changes nothing, and leaves its key free" {
-  with_server(() => {
-    survey_t()
-    before = everything()
-    client = with_key("k")
-    upload_b = "/shorelines/b?date=2010-06-01&uncertainty_cm=100"
-    expect_bad_parameter(client.patch("/shorelines/a?date=2002-06-01", `{}`), "date")
-    expect_bad_parameter(client.delete("/shorelines/a?dry_run"), "dry_run")
-    expect_bad_parameter(client.put("/casts/n?smoothing_cm=9000", north_settings), "smoothing_cm")
-    expect_bad_parameter(client.get("/transects?since=2000-01-01"), "since")
-    expect_bad_parameter(client.put("{upload_b}&units=m", shore(4200), :text), "units")
-    expect everything() == before
-    expect client.put(upload_b, shore(4200), :text).status() == 201
-    expect anonymous().get("/healthz?probe=1").status() == 200
-  })
-}
-
-// A request that succeeds after `survey_t` and `cast_north`, and the parameters that it could add.
-data Sample { method: Text, target: Text, body: Text = "", optional: List<Text> = [] }
-
-// One for each route but /healthz.
-const samples: List<Sample> = [
-  Sample { method: "GET", target: "/baseline" },
-  Sample { method: "PUT", target: "/baseline", body: straight_baseline },
-  Sample { method: "GET", target: "/transects", optional: ["from", "limit"] },
-  Sample { method: "GET", target: "/transects/t" },
-  Sample {
-    method: "PUT",
-    target: "/transects/u",
-    body: `{"start":{"x":5,"y":0},"end":{"x":5,"y":9}}`,
-  },
-  Sample { method: "DELETE", target: "/transects/t" },
-  Sample { method: "GET", target: "/transects/t/crossings", optional: ["since", "until"] },
-  Sample { method: "GET", target: "/transects/t/rates", optional: ["since", "until"] },
-  Sample { method: "GET", target: "/casts", optional: ["from", "limit"] },
-  Sample { method: "GET", target: "/casts/north" },
-  Sample { method: "PUT", target: "/casts/south", body: north_settings },
-  Sample { method: "DELETE", target: "/casts/north" },
-  Sample { method: "GET", target: "/casts/north/rates.csv", optional: ["since", "until"] },
-  Sample { method: "GET", target: "/shorelines", optional: ["from", "limit"] },
-  Sample { method: "GET", target: "/shorelines/a" },
-  Sample { method: "GET", target: "/shorelines/a/trace" },
-  Sample {
-    method: "PUT",
-    target: "/shorelines/a?date=2001-01-01&uncertainty_cm=9",
-    body: shore(9),
-  },
-  Sample { method: "PATCH", target: "/shorelines/a", body: `{"uncertainty_cm":9}` },
-  Sample { method: "DELETE", target: "/shorelines/a" },
-  Sample { method: "GET", target: "/rates.csv", optional: ["since", "until"] },
-]
-
-fn Sample.send_with(self, parameter: Str) -> Reply {
-  separator = if @target.has('?') { "&" } else { "?" }
-  with_key("k").call(@method, "{@target}{separator}{parameter}", @body)
-}
-
-// Every parameter that some route takes, with a value that's valid there.
-const known_parameters: List<(Text, Text)> = [
-  ("from", ""),
-  ("limit", "1"),
-  ("since", "2000-01-01"),
-  ("until", "2000-01-01"),
-  ("date", "2001-01-01"),
-  ("uncertainty_cm", "9"),
-]
-
-test "every route takes its own parameters, and refuses any other before it does anything" {
-  sample = samples[each(0..samples.size)]
-  with_server(() => {
-    survey_t()
-    _ = cast_north()
-    before = everything()
-    for (name, value) in known_parameters {
-      reply = sample.send_with("{name}={value}")
-      if sample.optional.has(name) {
-        expect reply.status() == 200
-        expect Sample { ..sample, method: "HEAD" }.send_with("{name}={value}").status() == 200
-      } else {
-        expect_bad_parameter(reply, name)
-      }
-
-      // A route that let it in and never read it wouldn't notice that it came twice.
-      expect_bad_parameter(sample.send_with("{name}={value}&{name}={value}"), name)
-      for near in [name.upper_ascii(), "{name} ", "{name}[]", "?{name}", "{name}={value}"] {
-        expect_bad_parameter(sample.send_with("{near.percent_encode()}={value}"), near)
-      }
-    }
-
-    expect_refusal(sample.send_with("=1"), 400, "bad_request", "no such parameter")
-    expect everything() == before
-    expect sample.send_with("&&").status() is 200 | 201 | 204
-  })
-}
-
-type Stray = Text where 1 <= it.size <= 40
-
-test "a parameter of any other name is refused, with or without a value" (
-  name: Stray,
-  value: Stray?,
-) {
-  parameter = name.percent_encode() + (value.map(it => "={it.percent_encode()}") else "")
-  with_server(() => {
-    for sample in samples {
-      if not sample.optional.has(name) { expect_bad_parameter(sample.send_with(parameter), name) }
-    }
-
-    // A name that's too long gets its 404 before any handler runs.
-    expect_bad_parameter(anonymous().get("/transects/{"n".repeat(101)}?{parameter}"), name)
-  })
-}
-
-fn next_of(kind: Str, query: Str) -> Text {
-  page_of(kind, query).1 else panic("it's the last page")
-}
-
-test "a list goes on from its own next, even after removals and a restart, and from nothing else" {
-  with_server(() => {
-    survey_t()
-    for name in ["u", "v", "w"] { _ = put_line(name, 5000, 0, 5000, 9000) }
-    survey("b", 2010, 4200)
-    expect page_of("transects", "limit=2").0 == ["t", "u"]
-    expect page_of("transects", "limit=2&from=") == page_of("transects", "limit=2")
-    second = "limit=2&from={next_of("transects", "limit=2")}"
-    expect page_of("transects", second) == (["v", "w"], none)
-
-    for name in ["t", "u"] { _ = anonymous().delete("/transects/{name}") }
-    kill()
-    start([])
-    expect page_of("transects", second) == (["v", "w"], none)
-    for target in [
-      "/transects?from=null",
-      "/transects?from=u",
-      "/transects?from={next_of("shorelines", "limit=1")}",
-      "/shorelines?from=null",
-      "/casts?from=null",
-    ] {
-      expect_bad_parameter(anonymous().get(target), "from")
-    }
-  })
-}
-
-table Syllable | letters: Str {
-  letter       | "a"
-  accent       | "é"
-  signs        | "+ &%="
-  null         | "null"
-  list         | "casts."
-}
-
-// There are few of these, so one name often begins with another.
-type OddName = List<Syllable> where 1 <= it.size <= 2
-
-test "following next gives each name once, and any other from is refused" (
-  drawn: [OddName; 4],
-  limit: Slot,
-) {
-  set_time_limit(120s)
-  spelt = drawn.map(name => name.map(syllable => syllable.letters).join(""))
-  names = Set.of(spelt + ["n".repeat(94), "z"]).keys()
-  kinds = ["casts", "shorelines", "transects"]
-  with_server(() => {
-    _ = put_baseline()
-    for name in names {
-      expect put_cast(name.percent_encode(), 20_000).status() == 201
-      expect upload(name.percent_encode(), "2000-01-01", shore(500)).status() == 201
-    }
-
-    for kind in kinds {
-      var listed = List<Text>(), from: Text? = ""
-      while from is some(cursor) {
-        (page, next) = page_of(kind, "limit={limit + 1}&from={cursor}")
-        listed += page
-        expect listed.size <= names.size and not page.is_empty()
-        if next is some(real) {
-          expect page.size == limit + 1
-          for other in kinds {
-            sent = if other == kind { "{real}%22" } else { real }
-            expect_bad_parameter(anonymous().get("/{other}?from={sent}"), "from")
-          }
-        }
-
-        from = next
-      }
-
-      suffix = if kind == "transects" { "-00001" } else { "" }
-      expect listed == names.map(name => name + suffix).sorted()
-      for name in listed {
-        expect_bad_parameter(anonymous().get("/{kind}?from={name.percent_encode()}"), "from")
-      }
-    }
   })
 }

@@ -99,6 +99,7 @@ test "a cast that can't be made is refused, and saves nothing" {
       expect put_cast(name, 5000).status() == 400
     }
 
+    expect_refusal(anonymous().get("/casts/{"n".repeat(95)}"), 404, "not_found")
     expect names_of("casts").is_empty() and names_of("transects").is_empty()
     expect put_cast("n".repeat(94), 10_000_000).status() == 201
     expect line_of("{"n".repeat(94)}-00001") == [0, 0, 0, 9000]

@@ -2,7 +2,8 @@
 import server/scenarios { anonymous }
 import /src/main { with_server }
 import ./client {
-  crossings, exported, put_baseline, put_line, put_transect, rates_of, rates_text, shore, upload,
+  correct, crossings, exported, put_baseline, put_line, put_transect, rates_of, rates_text, shore,
+  upload,
 }
 import ./coasts { place_t, survey, survey_t }
 
@@ -86,6 +87,17 @@ test "an island in one survey counts only if there's nothing nearer, however sur
     expect rates_text("t") == "3 2000-06-01 2020-06-01 0.00 0.00"
     _ = anonymous().delete("/shorelines/c")
     expect rates_text("t") == "2 2000-06-01 2020-06-01 245.00 245.00"
+  })
+}
+
+test "an island that's dated a day after its mainland counts, until its date is corrected" {
+  with_server(() => {
+    survey_t()
+    survey("b", 2020, 4000)
+    _ = upload("island", "2020-06-02", shore(8000))
+    expect rates_text("t") == "3 2000-06-01 2020-06-02 199.97 100.01"
+    _ = correct("island", `{"date":"2020-06-01"}`)
+    expect rates_text("t") == "3 2000-06-01 2020-06-01 0.00 0.00"
   })
 }
 

@@ -20,6 +20,21 @@ test "transects are listed by name, a page at a time" {
   })
 }
 
+test "a page has 100 items unless its limit says otherwise, and that's from 1 to 1,000" {
+  with_server(() => {
+    survey_t()
+    _ = put_cast("n", 100)
+    (names, next) = page_of("transects", "")
+    expect names == List.filled_by(100, i => "n-{(i + 1).zero_pad(5)}")
+    expect next is some(from) and page_of("transects", "from={from}") == (["n-00101", "t"], none)
+    for kind in ["casts", "shorelines", "transects"] {
+      for limit in ["0", "1001", "abc"] {
+        expect_bad_parameter(anonymous().get("/{kind}?limit={limit}"), "limit")
+      }
+    }
+  })
+}
+
 fn next_of(kind: Str, query: Str) -> Text {
   page_of(kind, query).1 else panic("it's the last page")
 }

@@ -143,3 +143,10 @@ test "a parameter of any other name is refused, with or without a value" (
     expect_bad_parameter(anonymous().get("/transects/{"n".repeat(101)}?{parameter}"), name)
   })
 }
+
+test "an unknown path or method is refused for that, whatever its parameters" {
+  with_server(() => {
+    expect_refusal(anonymous().get("/nowhere?x=1"), 404, "no_route")
+    expect_refusal(anonymous().delete("/baseline?x=1"), 405, "bad_method")
+  })
+}

@@ -206,3 +206,16 @@ test "a name that's in use gets its 412 even when there's no room for the file" 
     expect upload("s", "2008-01-01", shore(900), by: if_free()).status() == 507
   })
 }
+
+test "If-None-Match: * stops neither a repeat, a correction nor a removal" {
+  with_server(() => {
+    survey_t()
+    first = upload("b", "2020-06-01", shore(3600), by: with_key("k"))
+    expect first.status() == 201
+    expect_repeat_of(first, upload("b", "2020-06-01", shore(3600), by: if_free(with_key("k"))))
+
+    expect if_free().patch("/shorelines/b", `{"date":"2040-06-01"}`).status() == 200
+    expect rates_text("t") == "2 2000-06-01 2040-06-01 -10.00 -10.00"
+    expect if_free().delete("/shorelines/b").status() == 204 and rates_text("t") == "1"
+  })
+}

@@ -68,3 +68,42 @@ test "a quoted cell is read if it ends on its own line, and that goes for the he
     expect rates_text("t") == "2 2000-06-01 2020-06-01 -100.00 -100.00"
   })
 }
+
+// A shore at y = 3600, in a file with this many columns.
+fn wide_shore(columns: Int) -> Text {
+  names = List.filled_by(columns - 2, i => ",note{i}").join("")
+  blanks = ",".repeat(columns - 2)
+  "x,y{names}\n0,3600{blanks}\n10000,3600{blanks}\n"
+}
+
+test "all of a file has to be valid CSV in UTF-8, with at most 100 columns" {
+  files = [
+    (concat(["x,y,n,n\n0,3600,,\n10000,3600,,\n"]), "line 1"),
+    (concat(["x,y\n0,3600\n  \n10000,3600\n"]), "line 3"),
+    (concat(["x,y,note\n0,3600,caf", [0xE9], "\n10000,3600,\n"]), "UTF-8"),
+    (wide_shore(101).into_bytes(), "line 1"),
+  ]
+
+  with_server(() => {
+    survey_t()
+    before = everything()
+    target = "/shorelines/b?date=2020-06-01&uncertainty_cm=100"
+    for (file, fault) in files {
+      expect_refusal(anonymous().call_with_bytes("PUT", target, file), 400, "bad_request", fault)
+    }
+
+    expect everything() == before
+    expect upload("b", "2020-06-01", wide_shore(100)).status() == 201
+    expect rates_text("t") == "2 2000-06-01 2020-06-01 -20.00 -20.00"
+  })
+}
+
+test "a column doesn't split a trace into stretches" {
+  with_server(() => {
+    survey_t()
+    file = "x,y,part\n0,4000,1\n4000,3000,1\n6000,3000,2\n10000,4000,2\n"
+    expect upload("b", "2020-06-01", file).status() == 201
+    expect crossings("t") == ["a 4000.00", "b 3000.00"]
+    expect rates_text("t") == "2 2000-06-01 2020-06-01 -50.00 -50.00"
+  })
+}

@@ -10,13 +10,13 @@ import json { Json }
 import ./geometry { Coordinate, Line, Point }
 
 // In centimetres, up to 100 km.
-pub type Span = Int where 10 <= it <= 10_000_000
+pub type Length = Int where 10 <= it <= 10_000_000
 
 // As you walk the baseline from its first point, with x east and y north.
 pub type Side = left | right
 pub Side is Json
 
-pub data Settings { spacing_cm: Span, length_cm: Span, side: Side, smoothing_cm: Span }
+pub data Settings { spacing_cm: Length, length_cm: Length, side: Side, smoothing_cm: Length }
 
 // How many units make a centimetre: 2^128.
 const centimetre = Integer.from_int(1).shl(128)
@@ -105,7 +105,7 @@ pub fn Path.new(take points: List<Point>) -> Path {
 }
 
 // How many transects start on it at this spacing, counting one at its very end.
-pub fn Path.transect_count(self, spacing_cm: Span) -> Int {
+pub fn Path.transect_count(self, spacing_cm: Length) -> Int {
   claim result >= 1
 
   spacings = divided(@distances[@distances.size - 1], units(spacing_cm))

@@ -2,7 +2,12 @@ fn path(points: [(Coordinate, Coordinate)]) -> Path {
   Path.new(points.map(((x, y)) => Point { x, y }))
 }
 
-fn settings(spacing_cm: Span, length_cm: Span, side: Side, smoothing_cm: Span? = none) -> Settings {
+fn settings(
+  spacing_cm: Length,
+  length_cm: Length,
+  side: Side,
+  smoothing_cm: Length? = none,
+) -> Settings {
   Settings { spacing_cm, length_cm, side, smoothing_cm: smoothing_cm else spacing_cm }
 }
 
@@ -81,7 +86,7 @@ type Nearby = Int where -40 <= it <= 40
 type Corners = List<(Nearby, Nearby)> where 2 <= it.size <= 6
 type Short = Int where 10 <= it <= 120
 
-// Walks the corners in floats, as the ticket words it. Returns the place, and how far is left.
+// Walks this far along the corners, in floats. Returns the place, and how far is left.
 fn walked(corners: Corners, distance: F64) -> (F64, F64, F64) {
   var left = max(distance, 0.0), x = F64(corners[0].0), y = F64(corners[0].1)
   for (to_x, to_y) in corners {
@@ -104,7 +109,7 @@ test "transects lie where a plain walk puts them" (
   corners: Corners,
   spacing: Short,
   smoothing: Short,
-  length: Span,
+  length: Length,
   side: Side,
 ) {
   baseline = path(corners.map(((x, y)) => (x, y)))

@@ -5,7 +5,7 @@ import system
 import server/http { Anyone, NoLimit, Request, Response }
 import server/rules
 import server/verbs { Verbs }
-import ./casting { Settings, Side, Span }
+import ./casting { Settings, Side, Length }
 import ./paging { PageQuery }
 import ./state { database, CastName, State }
 
@@ -25,10 +25,10 @@ pub fn add_routes(edit router: http.Router<()>) {
 
 data CastView is Json {
   name: Text,
-  spacing_cm: Span,
-  length_cm: Span,
+  spacing_cm: Length,
+  length_cm: Length,
   side: Side,
-  smoothing_cm: Span,
+  smoothing_cm: Length,
   transect_count: Int,
 }
 
@@ -52,7 +52,7 @@ fn show(_: Anyone, request: Request, name: CastName) -> CastView {
   database.read(request, state => view(state, name, error.found(state.casts.get(name))))
 }
 
-data NewCast { spacing_cm: Span, length_cm: Span, side: Side, smoothing_cm: Span? }
+data NewCast { spacing_cm: Length, length_cm: Length, side: Side, smoothing_cm: Length? }
 NewCast is Json { null_is_none = false }
 
 // The name is taken as it comes, since a path that doesn't fit its type would get 404.

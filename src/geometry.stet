@@ -176,7 +176,7 @@ fn Line.overlap(self, a: Point, b: Point) -> Fraction? {
       far >= 0 and near <= whole and max(near, 0) * at.whole <= at.part * whole
     }
   } by {
-    within_overlap(self, at, a, b)
+    meeting_is_between_ends(self, at, a, b)
   }
 
   if far < 0 or near > whole { return none }
@@ -247,5 +247,5 @@ pub proof fn approach_comes_first(line: Line, bounds: Bounds, at: Fraction, a: P
   is_in_ranges(line, bounds, a)
   is_in_ranges(line, bounds, b)
   ends_straddle(line, at, a, b)
-  within_overlap(line, at, a, b)
+  meeting_is_between_ends(line, at, a, b)
 }

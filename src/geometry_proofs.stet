@@ -65,7 +65,7 @@ proof fn crossing_is_on_segment(line: Line, at: Fraction, a: Point, b: Point) {
 
 // Wherever a segment meets a line, that's no nearer than its near end, and no further than its far
 // one.
-proof fn within_overlap(line: Line, at: Fraction, a: Point, b: Point) {
+proof fn meeting_is_between_ends(line: Line, at: Fraction, a: Point, b: Point) {
   spec near = min(line.progress_of(a), line.progress_of(b))
   spec whole = line.progress_of(line.end)
   claim if is_on_segment(line, at, a, b) {
@@ -111,10 +111,11 @@ proof fn overlap_is_on_segment(line: Line, at: Fraction, a: Point, b: Point) {
   y = line.dy() * at.part - (a.y - line.start.y) * at.whole
   gone = at.part - line.progress_of(a)
   prove x == line.dx() * gone and y == line.dy() * gone
-  span = line.progress_of(b) - line.progress_of(a)
-  prove (b.x - a.x) * at.whole == line.dx() * span and (b.y - a.y) * at.whole == line.dy() * span
-  scaled_is_between(line.dx(), gone, span)
-  scaled_is_between(line.dy(), gone, span)
+  stretch = line.progress_of(b) - line.progress_of(a)
+  prove (b.x - a.x) * at.whole == line.dx() * stretch
+    and (b.y - a.y) * at.whole == line.dy() * stretch
+  scaled_is_between(line.dx(), gone, stretch)
+  scaled_is_between(line.dy(), gone, stretch)
   offset_is_on_segment(line, at, a, b, x, y)
 }
 

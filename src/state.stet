@@ -283,15 +283,15 @@ pub proof fn saved_crossing_is_exact(state: State, transect: Text, shoreline: Te
 
   spec saved = state.crossings.row((transect, shoreline))
   claim match (state.transects.row(transect), state.shorelines.row(shoreline)) {
-    (some(cast), some(shore)) => shore.is_crossed_at(cast.line, saved)
+    (some(placed), some(shore)) => shore.is_crossed_at(placed.line, saved)
     else => saved is none
   }
 
   prove state.is_recorded_right(transect, shoreline)
-  if state.transects.row(transect) is some(cast)
+  if state.transects.row(transect) is some(placed)
       and state.shorelines.row(shoreline) is some(shore) {
-    if saved is some(kept) and shore.crossing(cast.line) is some(found) {
-      trace.same_place_is_first(cast.line, found.at, kept.at, shore.trace.points)
+    if saved is some(kept) and shore.crossing(placed.line) is some(found) {
+      trace.same_place_is_first(placed.line, found.at, kept.at, shore.trace.points)
     }
   }
 }

@@ -118,16 +118,16 @@ spec fn State.covers(self, other: State, transect: Text) -> Bool {
 // No rate depends on what the shorelines are called, on how they came to be saved, or on a crossing
 // that's farther out than another of its date.
 pub proof fn same_shore_has_same_rates(one: State, other: State, transect: Text, span: DateSpan) {
-  require one.transects.row(transect) is some(cast)
-    and other.transects.row(transect)?.line == cast.line
+  require one.transects.row(transect) is some(placed)
+    and other.transects.row(transect)?.line == placed.line
   require one.covers(other, transect), other.covers(one, transect)
   claim if one.work_out_rates(transect, span) returns ours {
     if other.work_out_rates(transect, span) returns theirs { ours.1 == theirs.1 }
   }
 
-  if one.transects.row(transect) is some(cast) {
+  if one.transects.row(transect) is some(placed) {
     rates.only_what_counts_matters(
-      cast.line,
+      placed.line,
       one.crossings_of(transect, span).map(((_, crossing)) => crossing),
       other.crossings_of(transect, span).map(((_, crossing)) => crossing),
     )
@@ -152,8 +152,8 @@ spec fn State.has_only_span(self, all: State, span: DateSpan) -> Bool {
 // uploaded.
 pub proof fn span_is_as_if_uploaded_alone(all: State, only: State, transect: Text, span: DateSpan) {
   require all.is_valid(), only.is_valid(), only.has_only_span(all, span)
-  require all.transects.row(transect) is some(cast)
-    and only.transects.row(transect)?.line == cast.line
+  require all.transects.row(transect) is some(placed)
+    and only.transects.row(transect)?.line == placed.line
 
   spec asked = all.crossings_of(transect, span)
   spec alone = only.crossings_of(transect, all_dates)
@@ -173,9 +173,9 @@ pub proof fn span_is_as_if_uploaded_alone(all: State, only: State, transect: Tex
   }
 
   alike_lists_match(asked, alone)
-  if all.transects.row(transect) is some(cast) {
+  if all.transects.row(transect) is some(placed) {
     rates.only_what_counts_matters(
-      cast.line,
+      placed.line,
       asked.map(((_, crossing)) => crossing),
       alone.map(((_, crossing)) => crossing),
     )
@@ -191,18 +191,18 @@ proof fn saved_crossings_match(
 ) {
   require all.is_recorded_right(transect, name), only.is_recorded_right(transect, name)
   require only.has_only_span(all, span)
-  require all.transects.row(transect) is some(cast)
-    and only.transects.row(transect)?.line == cast.line
+  require all.transects.row(transect) is some(placed)
+    and only.transects.row(transect)?.line == placed.line
   claim are_alike(
     all.crossing_in(span, transect, name),
     only.crossing_in(all_dates, transect, name),
   )
 
-  if all.transects.row(transect) is some(cast) and only.shorelines.row(name) is some(shore) {
+  if all.transects.row(transect) is some(placed) and only.shorelines.row(name) is some(shore) {
     both_alike(
       all.crossings.row((transect, name)),
       only.crossings.row((transect, name)),
-      crossing_of(cast.line, shore),
+      crossing_of(placed.line, shore),
     )
   }
 }

@@ -1,7 +1,7 @@
 #!/usr/bin/env python3
 """Casts the most transects along the longest baseline, with the longest names, and removes them.
 
-Each transect is compared with the ticket's rules, worked out to 60 digits. SHORELINES says how many
+Each transect is compared with a walk along the baseline, worked out to 60 digits. SHORELINES says how many
 shorelines to upload first, POINTS how many points each has, and LATER how many more to upload after.
 """
 import bisect, concurrent.futures, csv, datetime, decimal, io, itertools, json, math, os

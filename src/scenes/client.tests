@@ -23,7 +23,7 @@ pub fn put_line(name: Str, start_x: Int, start_y: Int, end_x: Int, end_y: Int) -
   anonymous().put("/transects/{name}", body.finish())
 }
 
-// Casts a transect 10 m straight out to sea.
+// Adds a transect that runs 10 m straight out to sea.
 pub fn put_transect(name: Str, x: Int) -> Reply { put_line(name, x, 0, x, 1000) }
 
 pub fn put_cast(name: Str, spacing_cm: Int, length_cm: Int = 9000, side: Str = "left") -> Reply {

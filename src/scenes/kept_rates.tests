@@ -66,7 +66,7 @@ test "a transect that takes a removed one's name doesn't get its rates" {
   })
 }
 
-test "callers who upload, cast and read at once leave no rate out of date" {
+test "callers who upload, add a transect and read at once leave no rate out of date" {
   with_server(() => {
     survey_coast()
     _ = simulate(only: [], () => tasks.map_index(4, i => match i {

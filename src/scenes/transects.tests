@@ -66,7 +66,7 @@ test "the baseline is fixed while it has a transect" {
   })
 }
 
-test "when one caller moves the baseline as another casts from it, only one succeeds" {
+test "when one caller moves the baseline as another adds a transect, only one succeeds" {
   with_server(() => {
     _ = put_baseline()
     statuses = simulate(only: [], () => tasks.map_index(2, i => {

@@ -1,13 +1,27 @@
 // Keeps each transect's rates until its crossings change.
 import ./dates { DateSpan, all_dates }
-import ./shelf { KeptRates, Shelf }
+import ./rates { RateReport }
+import ./shelf { Shelf }
 import ./state { database, State }
 
 pub locked port Kept = Shelf { find, keep }
 
+// Whether the report has the count and both rates of the transect's saved crossings in the span.
+spec fn is_report_of(report: RateReport, state: State, name: Text, span: DateSpan) -> Bool {
+  state.has_rates(name, span, report.crossing_count, report.rates)
+    and (report.crossing_count, report.rates) == state.work_out_rates(name, span)
+}
+
+fn fresh_report(state: State, name: Str, span: DateSpan) -> RateReport {
+  claim is_report_of(result, state, name, span)
+
+  (crossing_count, rates) = state.work_out_rates(name, span)
+  RateReport { crossing_count, rates, computed_at: Clock.now() }
+}
+
 // Returns none if there's no such transect. The revision and the crossings are read from one State,
 // so a change in between can't file one revision's rates under another.
-pub fn get(state: State, name: Str) -> KeptRates? {
+pub fn get(state: State, name: Str) -> RateReport? {
   spec transect = state.transects.row(name)
   claim (result is none) == (transect is none)
 
@@ -15,7 +29,7 @@ pub fn get(state: State, name: Str) -> KeptRates? {
   claim before Kept.keep(kept_name, kept_revision, fresh, _) {
     kept_name == name
       and transect?.revision == kept_revision
-      and state.has_rates(name, all_dates, fresh.crossing_count, fresh.rates)
+      and is_report_of(fresh, state, name, all_dates)
   }
 
   // What's served is what the shelf has under that name and revision.
@@ -34,27 +48,21 @@ pub fn get(state: State, name: Str) -> KeptRates? {
   revision = (try state.transects.get(name)).revision
   if Kept.find(name, revision) is some(kept) { return kept }
 
-  (crossing_count, rates) = state.work_out_rates(name, all_dates)
-  fresh = KeptRates { crossing_count, rates, computed_at: Clock.now() }
+  fresh = fresh_report(state, name, all_dates)
   Kept.keep(name, revision, fresh, database.state())
 }
 
 // Like `get`, for the crossings in a span. Only the rates for all dates are kept, since there's no
 // end to the spans that can be asked for.
-pub fn for_span(state: State, name: Str, span: DateSpan) -> KeptRates? {
+pub fn for_span(state: State, name: Str, span: DateSpan) -> RateReport? {
   claim (result is none) == (state.transects.row(name) is none)
   claim if span == all_dates {
     any get(_, asked) returned kept { asked == name and kept == result }
   } else {
-    get never called
-      and if result is some(it) {
-        state.has_rates(name, span, it.crossing_count, it.rates)
-          and (it.crossing_count, it.rates) == state.work_out_rates(name, span)
-      }
+    get never called and if result is some(it) { is_report_of(it, state, name, span) }
   }
 
   if span == all_dates { return get(state, name) }
   if not state.transects.has(name) { return none }
-  (crossing_count, rates) = state.work_out_rates(name, span)
-  KeptRates { crossing_count, rates, computed_at: Clock.now() }
+  fresh_report(state, name, span)
 }

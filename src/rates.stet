@@ -43,6 +43,10 @@ pub data Rates is Json {
   weighted_cm_per_year: Hundredths,
 }
 
+// What's reported of one transect, for all dates or for a span of them.
+pub data RateReport { crossing_count: Int, rates: Rates?, computed_at: Moment }
+pub RateReport is Json { writes_null = true }
+
 // Whether `a` counts rather than `b`: they share a date, and it's nearer the transect's start, or
 // is at the very same place and less uncertain.
 pub spec fn outranks(a: Crossing, b: Crossing) -> Bool {

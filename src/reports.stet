@@ -9,8 +9,7 @@ import server/verbs { Verbs }
 import ./dates { SpanQuery, all_dates }
 import ./geometry { Line }
 import ./kept_rates
-import ./rates { Crossing, Hundredths, Uncertainty, rounded }
-import ./shelf { KeptRates }
+import ./rates { Crossing, Hundredths, RateReport, Uncertainty, rounded }
 import ./state { database, CastName, Name }
 
 pub fn add_routes(edit router: http.Router<()>) {
@@ -58,7 +57,7 @@ fn show_crossings(_: Anyone, request: Request, name: Name, query: SpanQuery) -> 
   })
 }
 
-fn show_rates(_: Anyone, name: Name, query: SpanQuery) -> KeptRates {
+fn show_rates(_: Anyone, name: Name, query: SpanQuery) -> RateReport {
   claim if succeeds {
     any kept_rates.for_span(_, asked, span) returned found {
       asked == name and span.since == query.since and span.until == query.until and found == result
@@ -88,8 +87,8 @@ const crossing_columns: List<Text> = [
 
 fn blanks(columns: [Text]) -> List<Text> { List.filled(columns.size, "") }
 
-fn rate_cells(kept: KeptRates) -> List<Text> {
-  match kept.rates {
+fn rate_cells(report: RateReport) -> List<Text> {
+  match report.rates {
     some(it) => [
       "{it.earliest}",
       "{it.latest}",
@@ -100,15 +99,15 @@ fn rate_cells(kept: KeptRates) -> List<Text> {
   }
 }
 
-fn transect_cells(name: Str, kept: KeptRates) -> List<Text> {
-  cells: List<Text> = [name, "{kept.crossing_count}"]
-  cells + rate_cells(kept)
+fn transect_cells(name: Str, report: RateReport) -> List<Text> {
+  cells: List<Text> = [name, "{report.crossing_count}"]
+  cells + rate_cells(report)
 }
 
-fn station_cells(name: Str, along_cm: Int, line: Line, kept: KeptRates) -> List<Text> {
-  numbers = [along_cm, line.start.x, line.start.y, line.end.x, line.end.y, kept.crossing_count]
+fn station_cells(name: Str, along_cm: Int, line: Line, report: RateReport) -> List<Text> {
+  numbers = [along_cm, line.start.x, line.start.y, line.end.x, line.end.y, report.crossing_count]
   cells: List<Text> = [name]
-  cells + numbers.map(number => "{number}") + rate_cells(kept)
+  cells + numbers.map(number => "{number}") + rate_cells(report)
 }
 
 fn CrossingView.cells(self) -> List<Text> {
@@ -170,8 +169,8 @@ fn export_sheet(_: Anyone, edit out: http.Stream, query: SpanQuery) {
     header = byte_order_mark + row(transect_columns + rate_columns, crossing_columns)
     if span == all_dates { body.add(header) } else { body.add_now(header) }
     for (name, transect) in state.transects.all().to_list() {
-      kept = kept_rates.for_span(state, name, span) else panic("the transect was just listed")
-      start = transect_cells(name, kept)
+      report = kept_rates.for_span(state, name, span) else panic("the transect was just listed")
+      start = transect_cells(name, report)
       crossings = state.crossings_of(name, span)
       var rows = ""
       if crossings.is_empty() { rows.add(row(start, blanks(crossing_columns))) }
@@ -195,9 +194,9 @@ fn export_cast_sheet(_: Anyone, edit out: http.Stream, name: CastName, query: Sp
     body.add_now(byte_order_mark + row(station_columns + rate_columns))
     for (transect_name, transect) in state.transects_of(name) {
       station = transect.station else panic("the transect was found by its station")
-      kept =
+      report =
         kept_rates.for_span(state, transect_name, span) else panic("the transect was just listed")
-      body.add(row(station_cells(transect_name, station.along_cm, transect.line, kept)))
+      body.add(row(station_cells(transect_name, station.along_cm, transect.line, report)))
     }
   })
 }

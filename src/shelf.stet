@@ -1,13 +1,9 @@
 // Holds the rates that have been worked out, with one entry for each transect. server/cached can't
 // replace an entry, so there superseded rates would pile up, and then push out those still in use.
-import json { Json }
-import ./rates { Rates }
+import ./rates { RateReport }
 import ./state { State, max_transects }
 
-pub data KeptRates { crossing_count: Int, rates: Rates?, computed_at: Moment }
-pub KeptRates is Json { writes_null = true }
-
-data Entry { revision: Int, kept: KeptRates }
+data Entry { revision: Int, kept: RateReport }
 
 // A removed transect's entry stays until the room is needed, since a download that began before the
 // removal could put it back. With this much room, clearing those out frees about half or more.
@@ -24,14 +20,20 @@ pub fn Shelf.new() -> Shelf {
   Shelf {}
 }
 
-pub fn Shelf.find(self, name: Str, revision: Int) -> KeptRates? {
+pub fn Shelf.find(self, name: Str, revision: Int) -> RateReport? {
   entry = try @entries.get(name)
   if entry.revision == revision { entry.kept } else { none }
 }
 
 // Keeps rates in place of an earlier revision's, and returns those to serve. If two callers have
 // worked out the same ones, both get the first's. `today` is the latest State.
-pub fn Shelf.keep(edit self, name: Str, revision: Int, kept: KeptRates, today: State) -> KeptRates {
+pub fn Shelf.keep(
+  edit self,
+  name: Str,
+  revision: Int,
+  kept: RateReport,
+  today: State,
+) -> RateReport {
   claim result == ((old self).find(name, revision) else kept)
 
   // They're kept, unless a later revision's are there, or it's full of rates that are in use.

@@ -3,8 +3,8 @@ import ./state { Baseline }
 
 const line = Line { start: Point { x: 0, y: 0 }, end: Point { x: 0, y: 1000 } }
 
-fn rates_at(second: Int) -> KeptRates {
-  KeptRates { crossing_count: 0, rates: none, computed_at: Moment.from_seconds(second) }
+fn rates_at(second: Int) -> RateReport {
+  RateReport { crossing_count: 0, rates: none, computed_at: Moment.from_seconds(second) }
 }
 
 test "a transect has one entry, which is the first for its latest revision" {

@@ -1,5 +1,5 @@
 // The stored data, the changes that can be made to it, and the rules that every change has to pass.
-part state_casts, state_rates
+part state_casts, state_rates, state_revisions
 
 import error
 import json { Json }
@@ -350,54 +350,6 @@ fn State.update_crossings(edit self, name: Str) {
 
     @transects.put(transect_name, Transect { ..transect, revision: @last_revision })
   }
-}
-
-// Whether the transect has been revised or removed since it had this revision.
-pub fn State.has_superseded(self, name: Str, revision: Int) -> Bool {
-  claim if @transects.row(name) is some(transect) and transect.revision == revision { not result }
-  claim if @transects.row(name) is none and revision <= @last_revision { result }
-
-  revision <= @last_revision and @transects.get(name)?.revision != revision
-}
-
-// Returns each of a transect's crossings in the span with its shoreline's name, by date and then by
-// name.
-pub fn State.crossings_of(self, transect: Str, span: DateSpan) -> List<(Text, Crossing)> {
-  claim if span == all_dates { result.size == @crossings.count_in(:under(transect)) }
-  claim @lists_crossings(transect, span, result) and is_in_order(result)
-
-  rows = @crossings.all().under(transect).to_list()
-  var found = rows.map(((key, crossing)) => (key.1, crossing))
-  prove every (key, crossing) in rows { key.0 == transect and @crossings.row(key) == crossing }
-  prove @lists_crossings(transect, all_dates, found)
-  found.retain(((_, crossing)) => span.has(crossing.date))
-  prove @lists_crossings(transect, span, found)
-  prove every j in 0..found.size {
-    every i in 0..j { found[i].0 < found[j].0 }
-  }
-
-  found.sort_by_int(((_, crossing)) => crossing.date.day_number())
-  found
-}
-
-// Returns how many crossings a transect has in the span, and their rates.
-pub fn State.work_out_rates(self, name: Str, span: DateSpan) -> (Int, Rates?) {
-  claim @has_rates(name, span, result.0, result.1)
-
-  claim result.0 == @crossings_of(name, span).size
-
-  // Those that count are picked from every one of those crossings, and from no others.
-  claim if @transects.row(name) is some(transect) {
-    result.1
-      == rates.rates_of(transect.line, @crossings_of(name, span).map(((_, crossing)) => crossing))
-  }
-
-  line = (@transects.get(name) else panic("the caller has found the transect")).line
-  listed = @crossings_of(name, span)
-  crossings = listed.map(((_, crossing)) => crossing)
-  found = rates.rates_of(line, crossings)
-  proof listed_rates_are_saved_rates(self, name, span, line, listed, crossings, found)
-  (crossings.size, found)
 }
 
 pub State is saved_state.Stored {

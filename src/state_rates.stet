@@ -1,10 +1,53 @@
-// What a transect's rates have to be, in terms of the saved crossings.
+// Reads a transect's crossings and rates, and says what they have to be in terms of what's saved.
 part of state
 
 // The pair's saved crossing, if it's dated inside the span.
 spec fn State.crossing_in(self, span: DateSpan, transect: Text, shoreline: Text) -> Crossing? {
   crossing = try @crossings.row((transect, shoreline))
   if span.has(crossing.date) { crossing } else { none }
+}
+
+// Whether the list has the transect's crossings in the span under their shorelines' names, and no
+// others.
+spec fn State.lists_crossings(
+  self,
+  transect: Text,
+  span: DateSpan,
+  listed: [(Text, Crossing)],
+) -> Bool {
+  (every (name, crossing) in listed { @crossing_in(span, transect, name) == crossing })
+    and every name: Text {
+      if @crossing_in(span, transect, name) is some(crossing) { listed.has((name, crossing)) }
+    }
+}
+
+// By date and then by name, so nothing is there twice.
+spec fn is_in_order(listed: [(Text, Crossing)]) -> Bool {
+  every j, (name, crossing) in listed {
+    every i in 0..j {
+      listed[i].1.date < crossing.date or (listed[i].1.date == crossing.date and listed[i].0 < name)
+    }
+  }
+}
+
+// Returns each of a transect's crossings in the span with its shoreline's name, by date and then by
+// name.
+pub fn State.crossings_of(self, transect: Str, span: DateSpan) -> List<(Text, Crossing)> {
+  claim if span == all_dates { result.size == @crossings.count_in(:under(transect)) }
+  claim @lists_crossings(transect, span, result) and is_in_order(result)
+
+  rows = @crossings.all().under(transect).to_list()
+  var found = rows.map(((key, crossing)) => (key.1, crossing))
+  prove every (key, crossing) in rows { key.0 == transect and @crossings.row(key) == crossing }
+  prove @lists_crossings(transect, all_dates, found)
+  found.retain(((_, crossing)) => span.has(crossing.date))
+  prove @lists_crossings(transect, span, found)
+  prove every j in 0..found.size {
+    every i in 0..j { found[i].0 < found[j].0 }
+  }
+
+  found.sort_by_int(((_, crossing)) => crossing.date.day_number())
+  found
 }
 
 // Whether this is one of the transect's crossings in the span, and the one that counts for its
@@ -56,27 +99,24 @@ spec fn State.has_end_points(
     }
 }
 
-// Whether the list has the transect's crossings in the span under their shorelines' names, and no
-// others.
-spec fn State.lists_crossings(
-  self,
-  transect: Text,
-  span: DateSpan,
-  listed: [(Text, Crossing)],
-) -> Bool {
-  (every (name, crossing) in listed { @crossing_in(span, transect, name) == crossing })
-    and every name: Text {
-      if @crossing_in(span, transect, name) is some(crossing) { listed.has((name, crossing)) }
-    }
-}
+// Returns how many crossings a transect has in the span, and their rates.
+pub fn State.work_out_rates(self, name: Str, span: DateSpan) -> (Int, Rates?) {
+  claim @has_rates(name, span, result.0, result.1)
 
-// By date and then by name, so nothing is there twice.
-spec fn is_in_order(listed: [(Text, Crossing)]) -> Bool {
-  every j, (name, crossing) in listed {
-    every i in 0..j {
-      listed[i].1.date < crossing.date or (listed[i].1.date == crossing.date and listed[i].0 < name)
-    }
+  claim result.0 == @crossings_of(name, span).size
+
+  // Those that count are picked from every one of those crossings, and from no others.
+  claim if @transects.row(name) is some(transect) {
+    result.1
+      == rates.rates_of(transect.line, @crossings_of(name, span).map(((_, crossing)) => crossing))
   }
+
+  line = (@transects.get(name) else panic("the caller has found the transect")).line
+  listed = @crossings_of(name, span)
+  crossings = listed.map(((_, crossing)) => crossing)
+  found = rates.rates_of(line, crossings)
+  proof listed_rates_are_saved_rates(self, name, span, line, listed, crossings, found)
+  (crossings.size, found)
 }
 
 proof fn listed_rates_are_saved_rates(
@@ -224,40 +264,4 @@ proof fn alike_lists_match(one: [(Text, Crossing)], other: [(Text, Crossing)]) {
   claim every i in 0..one.size { one[i].0 == other[i].0 and are_alike(one[i].1, other[i].1) }
 
   if one.size > 0 and other.size > 0 { alike_lists_match(one[1..], other[1..]) }
-}
-
-spec fn State.has_same_crossings(self, other: State, name: Text) -> Bool {
-  @transects.row(name) == other.transects.row(name) and every shoreline: Text {
-    @crossings.row((name, shoreline)) == other.crossings.row((name, shoreline))
-  }
-}
-
-// Whether each transect is just as it was in `earlier`, or has a revision that was made since.
-spec fn State.follows(self, earlier: State) -> Bool {
-  earlier.last_revision <= @last_revision and every name: Text {
-    if @transects.row(name) is some(transect) {
-      transect.revision > earlier.last_revision or @has_same_crossings(earlier, name)
-    }
-  }
-}
-
-// `State.rules` has this for one change, so it holds across any number of them.
-pub proof fn follows_is_transitive(first: State, second: State, third: State) {
-  require second.follows(first), third.follows(second)
-  claim third.follows(first)
-}
-
-// Rates that were kept under a revision are those of the line and the crossings that the transect
-// has whenever it has that revision.
-pub proof fn same_revision_has_same_crossings(earlier: State, later: State, name: Text) {
-  require earlier.is_valid(), later.follows(earlier)
-  claim if earlier.transects.row(name) is some(was) and later.transects.row(name) is some(now) {
-    if now.revision == was.revision { later.has_same_crossings(earlier, name) }
-  }
-}
-
-// Rates that were dropped as superseded are never wanted again.
-pub proof fn superseded_is_final(earlier: State, later: State, name: Text, revision: Int) {
-  require later.follows(earlier), earlier.has_superseded(name, revision)
-  claim later.transects.row(name)?.revision != revision
 }

@@ -1,5 +1,5 @@
-// The stored data, the changes that can be made to it, and the rules that every change has to pass.
-part state_casts, state_crossings, state_rates, state_revisions
+// The tables, and the rules that every change has to pass. The parts change and read them.
+part state_casts, state_crossings, state_rates, state_revisions, state_shorelines, state_transects
 
 import error
 import json { Json }
@@ -67,147 +67,6 @@ pub State is store.Tables
 pub fn State.new() -> State { State {} }
 
 pub const database = saved_state.Database<State>.new()
-
-pub fn State.baseline(self) -> Baseline? { @baselines.get(baseline_key) }
-
-fn State.baseline_to_cast_from(self) -> Baseline {
-  @baseline() else fail error.conflict("set the baseline first", code: "no_baseline")
-}
-
-pub fn State.set_baseline(edit self, take baseline: Baseline) {
-  if @baseline() == baseline { return }
-  if @transects.size() > 0 {
-    fail error.conflict("transects are cast from the baseline", code: "baseline_fixed")
-  }
-
-  @baselines.put(baseline_key, baseline)
-}
-
-fn Baseline.passes(self, point: Point) -> Bool {
-  claim result == point.is_along(@points)
-
-  for i in 1..@points.size {
-    if point.is_near(@points[i - 1], @points[i]) { return true }
-  }
-
-  false
-}
-
-// Returns false if the transect is already there. One can't be moved, since reports name it.
-pub fn State.add_transect(edit self, name: Str, line: Line) -> Bool {
-  claim if succeeds { @transects.row(name)?.line == line }
-
-  if @transects.get(name) is some(transect) {
-    if transect.line == line { return false }
-    fail error.conflict("another transect has that name", code: "name_taken")
-  }
-
-  if not @baseline_to_cast_from().passes(line.start) {
-    fail error.new(422, "a transect starts within 1 cm of the baseline", code: "off_baseline")
-  }
-
-  if @transects.size() >= max_transects {
-    fail error.conflict("there's no room for more transects", code: "too_many_transects")
-  }
-
-  @last_revision += 1
-  @transects.insert(name, Transect { line, revision: @last_revision })
-  @add_crossings(name, line)
-  true
-}
-
-// A cast goes when its last transect does.
-pub fn State.remove_transect(edit self, name: Str) {
-  station = error.found(@transects.get(name)).station
-  @drop_transect(name)
-  if station is some(it) and @transect_count(it.cast) == 0 { @casts.remove(it.cast) }
-}
-
-fn State.drop_transect(edit self, name: Str) {
-  @transects.remove(name)
-  _ = @crossings.remove_range(:under(name))
-}
-
-// Whether this shoreline is now as given, the others are as they were, and so is each transect that
-// it neither crossed nor crosses.
-spec fn State.changes_just(self, before: State, name: Text, shoreline: Shoreline?) -> Bool {
-  identical(@shorelines.row(name), shoreline)
-    and @shorelines.differs_only_at(before.shorelines, name)
-    and every transect: Text {
-      if before.crossings.row((transect, name)) is none
-          and @crossings.row((transect, name)) is none {
-        @has_same_crossings(before, transect)
-      }
-    }
-}
-
-pub fn State.check_shoreline_name(self, name: Str, may_replace: Bool) {
-  if @shorelines.has(name) and not may_replace {
-    fail error.new(412, "there's already a shoreline of that name", code: "name_taken")
-  }
-}
-
-// Adds a shoreline or replaces it. Returns whether it's new.
-pub fn State.put_shoreline(
-  edit self,
-  name: Str,
-  take shoreline: Shoreline,
-  may_replace: Bool,
-) -> Bool {
-  claim succeeds
-    == if old @shorelines.has(name) { may_replace } else { old @shorelines.size() < max_shorelines }
-  claim if succeeds { @changes_just(old self, name, old shoreline) }
-  claim if fails { identical(self, old self) }
-
-  // No survey is lost to an upload that wasn't meant to replace one.
-  claim may_replace or every saved: Text {
-    (old @shorelines).row(saved) is none
-      or identical(@shorelines.row(saved), (old @shorelines).row(saved))
-  }
-
-  @check_shoreline_name(name, may_replace)
-  is_new = not @shorelines.has(name)
-  if is_new and @shorelines.size() >= max_shorelines {
-    fail error.conflict("there's no room for more shorelines", code: "too_many_shorelines")
-  }
-
-  @shorelines.put(name, shoreline)
-  @update_crossings(name)
-  is_new
-}
-
-// Changes what's given, and returns the shoreline as it then is.
-pub fn State.correct_shoreline(
-  edit self,
-  name: Str,
-  date: Date?,
-  uncertainty_cm: Uncertainty?,
-) -> Shoreline {
-  claim succeeds == old @shorelines.has(name)
-  claim if succeeds and (old @shorelines).row(name) is some(was) {
-    @changes_just(old self, name, result)
-      and result.date == (date else was.date)
-      and result.uncertainty_cm == (uncertainty_cm else was.uncertainty_cm)
-      and identical(result.trace, was.trace)
-      and identical(result.file, was.file)
-  }
-
-  var shoreline = error.found(@shorelines.get(name))
-  shoreline.date = date else shoreline.date
-  shoreline.uncertainty_cm = uncertainty_cm else shoreline.uncertainty_cm
-  @shorelines.put(name, shoreline)
-  @update_crossings(name)
-  shoreline
-}
-
-pub fn State.remove_shoreline(edit self, name: Str) {
-  claim succeeds == old @shorelines.has(name)
-  claim if succeeds { @changes_just(old self, name, none) }
-
-  if not @shorelines.has(name) { fail error.not_found() }
-  @shorelines.remove(name)
-  @update_crossings(name)
-}
 
 // Whether every crossing is recorded right, and no revision is ahead of the counter.
 spec fn State.is_valid(self) -> Bool {

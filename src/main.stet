@@ -8,9 +8,10 @@ import server/http
 import server/saved_state
 import ./baseline
 import ./casts
+import ./exports
 import ./kept_rates
-import ./reports
 import ./parameters
+import ./reports
 import ./shelf { Shelf }
 import ./shorelines
 import ./state { database }
@@ -25,6 +26,7 @@ fn add_routes(edit router: http.Router<()>) {
   casts.add_routes(edit router)
   shorelines.add_routes(edit router)
   reports.add_routes(edit router)
+  exports.add_routes(edit router)
   router.health("/healthz", () => true)
 }
 

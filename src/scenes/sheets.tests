@@ -36,6 +36,14 @@ test "the sheet has every transect's crossings and rates, and blanks where there
   })
 }
 
+test "a short sheet for all dates comes with its length" {
+  with_server(() => {
+    survey_coast()
+    sheet = anonymous().get("/rates.csv")
+    expect sheet.header("content-length") == "{sheet.body.size}"
+  })
+}
+
 // Casts north between the uploads of two surveys. The second stops short of north-00003.
 fn survey_north() {
   _ = put_baseline()

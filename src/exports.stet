@@ -19,9 +19,6 @@ pub fn add_routes(edit router: http.Router<()>) {
   })
 }
 
-// Without this, Excel shows letters outside ASCII wrongly.
-const byte_order_mark = "\u{feff}"
-
 const transect_columns: List<Text> = ["transect", "crossing_count"]
 
 const station_columns: List<Text> = [
@@ -65,17 +62,34 @@ fn crossing_cells(it: CrossingView) -> List<Text> {
   [it.shoreline, "{it.date}", "{it.uncertainty_cm}", "{it.x}", "{it.y}", "{it.distance_cm}"]
 }
 
+// Without this, Excel shows letters outside ASCII wrongly.
+const byte_order_mark = "\u{feff}"
+
+// A sheet is sparse if it reads crossings that get no row. Finding a first buffer's worth of its
+// rows could use up the CPU limit, which starts again whenever bytes are sent, so it sends its
+// header at once. Any other sheet waits, so that a short one is sent whole, with its length.
+fn send_sheet(
+  edit out: http.Stream,
+  file_name: Str,
+  header: Str,
+  is_sparse: Bool,
+  add_rows: fn(edit http.BodyWriter) fails error.Error,
+) {
+  out.send_with(http.bytes(200, sheets.content_type, []).as_attachment(file_name), body => {
+    body.add(byte_order_mark + header)
+    if is_sparse { body.add_now([]) }
+    add_rows(edit body)
+  })
+}
+
 // A row for each crossing in the span, which repeats its transect's rates. A transect that has none
 // still gets a row. The sheet shows the data at one moment, and is sent a transect at a time, since
 // it can have ten million rows.
 fn export_sheet(_: Anyone, edit out: http.Stream, query: SpanQuery) {
   span = query.span()
   state = database.state()
-  out.send_with(http.bytes(200, sheets.content_type, []).as_attachment("rates.csv"), body => {
-    // The CPU limit starts again whenever bytes are sent. A span can leave out so many crossings
-    // that finding a first buffer's worth of rows would use it up.
-    header = byte_order_mark + row(transect_columns + rate_columns, crossing_columns)
-    if span == all_dates { body.add(header) } else { body.add_now(header) }
+  header = row(transect_columns + rate_columns, crossing_columns)
+  send_sheet(edit out, "rates.csv", header, is_sparse: span != all_dates, body => {
     for (name, transect) in state.transects.all().to_list() {
       report = kept_rates.for_span(state, name, span) else panic("the transect was just listed")
       start = transect_cells(name, report)
@@ -96,10 +110,8 @@ fn export_cast_sheet(_: Anyone, edit out: http.Stream, name: CastName, query: Sp
   span = query.span()
   state = database.state()
   if not state.casts.has(name) { fail error.not_found() }
-  out.send_with(http.bytes(200, sheets.content_type, []).as_attachment("{name}.csv"), body => {
-    // The CPU limit starts again whenever bytes are sent. These rows are short, so working out a
-    // first buffer's worth of rates could use it up.
-    body.add_now(byte_order_mark + row(station_columns + rate_columns))
+  header = row(station_columns + rate_columns)
+  send_sheet(edit out, "{name}.csv", header, is_sparse: true, body => {
     for (transect_name, transect) in state.transects_of(name) {
       station = transect.station else panic("the transect was found by its station")
       report =

@@ -8,6 +8,6 @@ limits src/main.stet
   may edit ($DATA or data) including $MORE_DATA
   nobody may use saved_state.Tx.skip_proof
   // It gives the first page for a cursor that it can't read, so a list could go on forever.
-  only src/paging may use store.Iter.page
+  nobody may use store.Iter.page
   // These save a change without looking at its idempotency key, so a retry would be done again.
   nobody may use attachments.create, attachments.create_many, saved_state.Database.change

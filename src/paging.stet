@@ -23,7 +23,8 @@ fn Listing.name_in(self, cursor: Str) -> Name? {
   if @cursor(last) == cursor { last } else { none }
 }
 
-// Returns the page of the rows that was asked for, each as `view` shows it.
+// Returns the page of the rows that was asked for, each as `view` shows it. The store's own paging
+// isn't used, since it gives the first page for a cursor that it can't read.
 pub fn PageQuery.page<V: Copy + Owned, Item: Copy + Owned>(
   self,
   listing: Listing,
@@ -40,12 +41,12 @@ pub fn PageQuery.page<V: Copy + Owned, Item: Copy + Owned>(
     )
   }
 
-  page = rows.after(after).page("", @limit, (name, row) => some((name, view(name, row))))
-  next = if page.next is none {
-    none
-  } else {
-    page.items.last().map(((last, _)) => listing.cursor(last))
+  var items = List<Item>(), last = ""
+  for row in rows.after(after) {
+    if items.size == @limit { return store.Page { items, next: listing.cursor(last) } }
+    last = row.key()
+    items.push(row.read(it => view(last, it)))
   }
 
-  store.Page { items: page.items.map(((_, item)) => item), next }
+  store.Page { items, next: none }
 }

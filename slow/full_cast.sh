@@ -5,5 +5,4 @@
 set -e
 script="$(dirname "$0")/../test/largest_cast.py"
 BUSY=1 "$script"
-rm -r data
 SHORELINES=9 LATER=990 POINTS=2 "$script"

@@ -1,11 +1,12 @@
 #!/usr/bin/env python3
 """Casts the most transects along the longest baseline, with the longest names, and removes them.
 
-Each transect is compared with a walk along the baseline, worked out to 60 digits. SHORELINES says how many
-shorelines to upload first, POINTS how many points each has, and LATER how many more to upload after.
+Each transect is compared with a walk along the baseline, worked out to 60 digits. SHORELINES says
+how many shorelines to upload first, POINTS how many points each has, and LATER how many more to
+upload after.
 """
-import bisect, concurrent.futures, csv, datetime, decimal, io, itertools, json, math, os
-from server import call, start, step
+import bisect, concurrent.futures, csv, decimal, io, itertools, json, math, os
+from server import Server, call, eastward, put_baseline, step, survey_date, trace_file, upload
 
 decimal.getcontext().prec = 60
 
@@ -47,12 +48,15 @@ def exact_ends(along):
     return [x, y, x - (b[1] - a[1]) * scale, y + (b[0] - a[0]) * scale]
 
 
-def upload(n):
-    """Shoreline n is surveyed 4 days after the one before, and is 8 cm further north."""
-    date = datetime.date(2000, 1, 1) + datetime.timedelta(4 * n)
-    west, width, y = WEST - 50_000, WIDTH + 100_000, SOUTH + 20_000 + 8 * n
-    file = "x,y\n" + "".join(f"{west + i * width // (POINTS - 1)},{y}\n" for i in range(POINTS))
-    call("PUT", f"/shorelines/{n:s>100}?date={date}&uncertainty_cm=100", file, 201)
+def survey(n):
+    """Shoreline n is 8 cm further north than the one before."""
+    points = eastward(WEST - 50_000, WIDTH + 100_000, SOUTH + 20_000 + 8 * n, POINTS)
+    upload(f"{n:s>100}", survey_date(n), trace_file(points))
+
+
+def survey_inland(expect):
+    """This one crosses no transect."""
+    upload("inland", survey_date(0), trace_file([(0, 0), (1, 1)]), expect)
 
 
 def check_sheet(shorelines, query=""):
@@ -74,51 +78,41 @@ def write_cast(method, body, expect):
     with concurrent.futures.ThreadPoolExecutor() as pool:
         done = pool.submit(call, method, CAST, body, expect, key=method)
         while os.environ.get("BUSY") and concurrent.futures.wait([done], 0.2).not_done:
-            call("PUT", "/shorelines/inland?date=2000-01-01&uncertainty_cm=1", "x,y\n0,0\n1,1\n")
+            survey_inland(200)
         return done.result().read()
 
 
-def restart():
-    server.kill()
-    server.wait()
-    return start()
+with Server() as server:
+    with step(f"{SHORELINES} shorelines"):
+        put_baseline(BASELINE)
+        for n in range(SHORELINES):
+            survey(n)
+        survey_inland(201)
 
+    with step(f"a cast of {TRANSECTS} transects"):
+        settings = {"spacing_cm": SPACING, "length_cm": LENGTH, "side": "left", "smoothing_cm": SMOOTHING}
+        first = write_cast("PUT", settings, 201)
+        assert json.loads(first)["transect_count"] == TRANSECTS, first
 
-server = start()
-try:
-    call("PUT", "/baseline", {"points": [{"x": x, "y": y} for x, y in BASELINE]}, 204)
-    for n in range(SHORELINES):
-        upload(n)
-    call("PUT", "/shorelines/inland?date=2000-01-01&uncertainty_cm=1", "x,y\n0,0\n1,1\n", 201)
-    step(f"{SHORELINES} shorelines")
+    with step(f"{LATER} more shorelines, and a restart"):
+        for n in range(SHORELINES, SHORELINES + LATER):
+            survey(n)
+        server.kill_and_restart()
+        assert call("PUT", CAST, settings, 201, key="PUT").read() == first
 
-    settings = {"spacing_cm": SPACING, "length_cm": LENGTH, "side": "left", "smoothing_cm": SMOOTHING}
-    first = write_cast("PUT", settings, 201)
-    assert json.loads(first)["transect_count"] == TRANSECTS, first
-    step(f"a cast of {TRANSECTS} transects")
+    with step("its sheet"):
+        check_sheet(SHORELINES + LATER)
 
-    for n in range(SHORELINES, SHORELINES + LATER):
-        upload(n)
-    server = restart()
-    assert call("PUT", CAST, settings, 201, key="PUT").read() == first
-    step(f"{LATER} more shorelines, and a restart")
-
-    check_sheet(SHORELINES + LATER)
-    step("its sheet")
-
-    check_sheet(SHORELINES + LATER - 1, "?since=2000-01-02")
-    check_sheet(2, "?until=2000-01-05")
-    step("its sheets for a long span and a short one")
+    with step("its sheets for a long span and a short one"):
+        check_sheet(SHORELINES + LATER - 1, "?since=2000-01-02")
+        check_sheet(2, "?until=2000-01-05")
 
     # With many more crossings, whether the removal runs out of time depends on the machine.
     if not LATER:
-        write_cast("DELETE", None, 204)
-        step("its removal")
+        with step("its removal"):
+            write_cast("DELETE", None, 204)
 
-        server = restart()
-        call("GET", CAST, expect=404)
-        assert len(call("GET", "/rates.csv").readlines()) == 1
-        step("a restart")
-finally:
-    server.kill()
-    server.wait()
+        with step("a restart"):
+            server.kill_and_restart()
+            call("GET", CAST, expect=404)
+            assert len(call("GET", "/rates.csv").readlines()) == 1

@@ -1,7 +1,7 @@
 #!/usr/bin/env python3
 """Casts the most transects across the longest traces, of shores that wind back and forth."""
-import json, pathlib, shutil
-from server import call, start, step
+import json, pathlib
+from server import Server, call, put_baseline, step, trace_file, upload
 
 TRANSECTS, POINTS = 10_000, 100_000
 SETTINGS = {"spacing_cm": 100, "length_cm": 1_000_000, "side": "left"}
@@ -29,17 +29,15 @@ def cpu_ticks(process):
 
 def cast_across(shore, surveys, heading=EAST):
     """Returns the cast's CPU time, which other scripts disturb less than they do its real time."""
-    server = start()
-    try:
-        baseline = turned([(0, 0), (999_900, 0)], heading)
-        call("PUT", "/baseline", {"points": [{"x": x, "y": y} for x, y in baseline]}, 204)
-        file = "x,y\n" + "".join(f"{x},{y}\n" for x, y in turned(shore, heading))
+    with Server() as server:
+        put_baseline(turned([(0, 0), (999_900, 0)], heading))
+        file = trace_file(turned(shore, heading))
         for year in range(1970, 1970 + surveys):
-            call("PUT", f"/shorelines/s{year}?date={year}-01-01&uncertainty_cm=100", file, 201)
+            upload(f"s{year}", f"{year}-01-01", file)
 
-        before = cpu_ticks(server)
+        before = cpu_ticks(server.process)
         assert json.load(call("PUT", "/casts/n", SETTINGS, 201))["transect_count"] == TRANSECTS
-        ticks = cpu_ticks(server) - before
+        ticks = cpu_ticks(server.process) - before
 
         # Turning to a slant rounds each point, by up to 1 cm in x and in y.
         slack = 1.5 if heading == SLANTING else 0
@@ -49,15 +47,11 @@ def cast_across(shore, surveys, heading=EAST):
         rates = json.load(call("GET", "/transects/n-05000/rates"))["rates"]
         assert rates["end_point_cm_per_year"] == rates["weighted_cm_per_year"] == 0, rates
         return ticks
-    finally:
-        server.kill()
-        server.wait()
-        shutil.rmtree("data")
 
 
 for shore in winding(80), winding(80)[::-1]:
-    cast_across(shore, 50)
-    step("50 surveys of a winding shore, and a cast")
+    with step("50 surveys of a winding shore, and a cast"):
+        cast_across(shore, 50)
 
 # What lies beyond a transect's first crossing should cost little, wherever it is in the file and
 # whichever way the coast faces.
@@ -68,5 +62,5 @@ for runs in 40, 200:
     for order, shore in orders.items():
         for heading in (EAST, SLANTING) if runs == 40 else (WEST, NORTH):
             times = cast_across(shore, 6, heading) / straight
-            step(f"{runs} runs, {order}, heading {heading}: {times:.1f} times a straight shore's cost")
+            print(f"{runs} runs, {order}, heading {heading}: {times:.1f} times a straight shore's cost", flush=True)
             assert times < 5

@@ -38,6 +38,12 @@ def check_sheet(query="", shorelines=SHORELINES):
     assert rows == TRANSECTS * shorelines, rows
 
 
+def served_about_s0():
+    """Its file, and how far out it crosses the first transect and the last."""
+    replies = [json.load(call("GET", f"/transects/t{i}/crossings")) for i in (0, TRANSECTS - 1)]
+    return call("GET", "/shorelines/s0/trace").read(), *(it["crossings"][0]["distance_cm"] for it in replies)
+
+
 with Server() as server:
     with step("the baseline"):
         points = eastward(WEST, WIDTH, SOUTH, BASELINE_POINTS)
@@ -76,16 +82,24 @@ with Server() as server:
 
     # Every segment of these crosses every transect. The zigzag creeps outward, so most of it is
     # skipped, but the scribble has a billion crossings to compare. Whether that runs out of time
-    # depends on the machine, so it's only tried on request.
+    # depends on the machine, so it may be saved whole or not at all. src/scenes/time_limit.tests
+    # has an upload that always runs out.
     if os.environ.get("SCRIBBLE"):
         with step("a zigzag"):
             survey(0, trace_file((WEST + i % 2 * WIDTH, SOUTH + 1 + i) for i in range(POINTS)), 200)
             survey(0, largest_file, 200)
 
-        with step("a scribble, which is refused"):
+        with step("a scribble"):
+            before = served_about_s0()
             scribble = trace_file([(WEST, SOUTH + 1), (WEST + WIDTH, SOUTH + 100_000)] * (POINTS // 2))
-            survey(0, scribble, 422)
-            assert call("GET", "/shorelines/s0/trace").read() == largest_file.encode()
+            reply = survey(0, scribble, expect=None)
+            print(f"the scribble got {reply.status}", flush=True)
+            if reply.status == 200:
+                assert served_about_s0() == (scribble.encode(), 1.0, 99_990.01)
+                survey(0, largest_file, 200)
+            else:
+                assert (reply.status, json.load(reply)["error"]) == (422, "over_cpu")
+            assert served_about_s0() == before and before[0] == largest_file.encode()
 
     with step("a correction, and a retry of the upload before it"):
         call("PATCH", "/shorelines/s0", {"uncertainty_cm": 77})

@@ -26,6 +26,10 @@ class Server:
                 time.sleep(0.1)
         raise SystemExit("the server didn't start")
 
+    def stop_cleanly(self):
+        self.process.terminate()
+        assert self.process.wait() == 0
+
     def kill(self):
         self.process.kill()
         self.process.wait()

@@ -55,4 +55,5 @@ None.
 - Sizes: a name has up to 100 bytes and no slash, a coordinate is within 100,000 km of 0, a transect's ends differ by up to 100 km in x and in y, and an uncertainty is from 1 cm to 100 km. A cast's name has up to 94 bytes, and its three numbers are from 10 cm to 100 km. Putting a cast with a longer name gets 400, and asking for one 404. The baseline has up to 10,000 points, and a trace up to 100,000 points and 100 columns in 8 MiB.
 - Quotas: 10,000 transects, 1,000 shorelines and 1 GiB of trace files. An upload that would pass the last gets 403, even if it's a correction.
 - Time: a change to a shoreline or to one transect gets 422 and saves nothing if it needs over 5 s of CPU time, and so does a cast or its removal after 20 s. One of those two that has kept another write waiting for 10 s gets 503 and saves nothing, so try it again.
+- The file of an upload that ran out of time stays in the data folder, unused, until the next start.
 - A cast of 10,000 transects across 50 shorelines of 100,000 points succeeds, even if each winds back and forth 80 times, and so does its removal. A much larger one may run out of time, or get 503 or 507 if memory runs short.
